@@ -1,0 +1,3 @@
+# neardup
+
+Finds the reviewed contract that each new one resembles, and shows only the passages that differ.
