@@ -1,0 +1,72 @@
+// Finds where the words of two documents differ.
+import diff
+
+// Fewer shared words than this between two changes don't part them. Otherwise a rewritten clause
+// would be cut up at each "the" and "of".
+const min_gap_words = 5
+
+// The words from `first` up to `end`.
+pub data Span { first: Size, end: Size } where first <= end
+
+// The words `removed` from the match stood where the words `added` to the document stand.
+pub data Change { removed: Span, added: Span }
+
+// The words between change `index` and the one before it, or the start, are the same in both.
+spec fn gap_is_same(theirs: [Str], ours: [Str], changes: [Change], index: Int) -> Bool {
+  their_first = if index == 0 { 0 } else { changes[index - 1].removed.end }
+  our_first = if index == 0 { 0 } else { changes[index - 1].added.end }
+  their_end = if index == changes.size { theirs.size } else { changes[index].removed.first }
+  our_end = if index == changes.size { ours.size } else { changes[index].added.first }
+  their_first <= their_end <= theirs.size
+    and our_first <= our_end <= ours.size
+    and theirs[their_first..their_end] == ours[our_first..our_end]
+}
+
+// Returns the changes that turn `theirs` into `ours`, in order. The diff only suggests where shared
+// runs start, so a fault in it could lengthen a change but not hide one.
+pub fn between(theirs: [Str], ours: [Str]) -> List<Change> {
+  // Outside the changes, the two have the same words in the same order.
+  claim every index in 0..=result.size { gap_is_same(theirs, ours, result, index) }
+  claim result.is_empty() == (theirs == ours)
+
+  var changes = List<Change>()
+  var their_at = common_length(theirs, ours), our_at = their_at
+  for step in diff.items(theirs, ours) {
+    :same(their_next, our_next) = step else continue
+    if not (their_at <= their_next < theirs.size and our_at <= our_next < ours.size) { continue }
+
+    length = common_length(theirs[their_next..], ours[our_next..])
+    ends_both = their_next + length == theirs.size and our_next + length == ours.size
+    if length < min_gap_words and not ends_both { continue }
+
+    changes.push(Change {
+      removed: Span { first: their_at, end: their_next },
+      added: Span { first: our_at, end: our_next },
+    })
+
+    their_at = their_next + length
+    our_at = our_next + length
+  }
+
+  if their_at < theirs.size or our_at < ours.size {
+    changes.push(Change {
+      removed: Span { first: their_at, end: theirs.size },
+      added: Span { first: our_at, end: ours.size },
+    })
+  }
+
+  changes
+}
+
+// Returns how many words the two start with in common.
+pub fn common_length(theirs: [Str], ours: [Str]) -> Size {
+  claim result <= theirs.size, result <= ours.size, theirs[..result] == ours[..result]
+  claim result == theirs.size or result == ours.size or theirs[result] != ours[result]
+
+  var length = 0
+  while length < theirs.size and length < ours.size and theirs[length] == ours[length] {
+    length += 1
+  }
+
+  length
+}
