@@ -1,0 +1,54 @@
+import system { FakeDisk }
+
+with Fs, Disk, FileInfo, FileControl = FakeDisk.new()
+
+fn joined(directory: Extent, keys: [Int]) -> List<(Int, Int)> {
+  var pairs = List<(Int, Int)>()
+  join(io.open("segment"), directory, keys, (at, document) => pairs.push((keys[at], document)))
+  pairs.sorted()
+}
+
+// With `copies`, one key's postings can fill several blocks.
+test "a join finds just the postings of its keys" (runs: List<(u8, u8)>, wanted: Set<u8>) {
+  var postings = List<Posting>()
+  for (key, copies) in runs {
+    for _ in 0..Int(copies) * 3 {
+      postings.push(Posting { key: key % 16, document: postings.size })
+    }
+  }
+
+  keys = Set.of(wanted.map(key => Int(key % 18))).keys().sorted()
+  expected = postings
+    .filter(posting => keys.has(posting.key))
+    .map(posting => (posting.key, Int(posting.document)))
+  expect joined(seal("segment", _ => postings), keys) == expected.sorted()
+}
+
+test "texts read back" (texts: List<Text>) {
+  var extents = List<Extent>()
+  _ = seal("segment", add => {
+    for text in texts { extents.push(add(text)) }
+    []
+  })
+
+  file = io.open("segment")
+  expect extents.map(extent => read_text(file, extent)) == texts
+}
+
+test "damage to any byte is noticed, and so is a cut" (position: u8, is_cut: Bool) {
+  var extents = List<Extent>()
+  directory = seal("segment", add => {
+    extents.push(add("some words"))
+    [Posting { key: 7, document: 0 }]
+  })
+
+  edit saved = Fs.files["segment"]
+  at = Int(position) % saved.size
+  if is_cut { saved.truncate(at) } else { saved[at] ^= 1 }
+
+  if at < extents[0].size {
+    expect read_text(io.open("segment"), extents[0]) fails Damaged { .. }
+  } else {
+    expect joined(directory, [7]) fails Damaged { .. }
+  }
+}
