@@ -1,0 +1,98 @@
+// The catalog says what's in the index. It's the only file that's ever replaced, so saving it is
+// what commits a change.
+import bytes { Bytes }
+import xxh
+import ./segment { Damaged, Extent }
+
+const header = "neardup catalog 1\n"
+
+// A document's position in the catalog, so an earlier document has a lower id.
+pub type Id = Size
+
+// The SHA-256 of a batch's names and texts.
+pub type Digest = [u8; 32]
+
+pub data Segment { number: Size, directory: Extent, document_count: Size }
+
+// Where a document's text is.
+pub data Place { segment: Size, extent: Extent }
+
+// A withdrawn document has no place, so nothing can read its text.
+pub data Document { name: Text, place: Place?, is_reviewed: Bool = false }
+
+pub type Status = unreviewed | reviewed | withdrawn
+
+pub fn Document.status(self) -> Status {
+  if @place is none { :withdrawn } else if @is_reviewed { :reviewed } else { :unreviewed }
+}
+
+pub type Catalog {
+  pub readonly documents: List<Document> = [],
+  pub readonly batches: Map<Text, Digest> = Map(),
+  pub readonly segments: List<Segment> = [],
+  pub readonly next_segment: Size = 1,  // Numbers are never used again once they're committed.
+}
+  claim every method { keeps_history(old @documents, @documents) }
+
+Catalog is Bytes { is_saved = true }
+
+// No document is lost or renamed, and a withdrawal is final.
+spec fn keeps_history(before: [Document], after: [Document]) -> Bool {
+  before.size <= after.size and every id in 0..before.size {
+    after[id].name == before[id].name and if before[id].place is none { after[id].place is none }
+  }
+}
+
+pub fn Catalog.empty() -> Catalog { Catalog {} }
+
+// Adds the documents that were sealed in segment `next_segment`.
+pub fn Catalog.add_batch(
+  edit self,
+  name: Str,
+  digest: Digest,
+  take documents: List<Document>,
+  directory: Extent,
+) {
+  require not @batches.has(name)
+  claim @documents == old @documents + old documents
+
+  @batches[name] = digest
+  @segments.push(Segment { number: @next_segment, directory, document_count: documents.size })
+  @next_segment += 1
+  @documents.append(documents)
+}
+
+pub fn Catalog.set_reviewed(edit self, id: Id, is_reviewed: Bool) {
+  @documents[id].is_reviewed = is_reviewed
+}
+
+pub fn Catalog.withdraw(edit self, id: Id) {
+  claim @documents[id].status() == :withdrawn
+
+  @documents[id].place = none
+}
+
+// Returns the documents that a name stands for. It may be a document's, or that of a batch or a
+// folder in one.
+pub fn Catalog.named(self, name: Str) -> List<Id> {
+  folder = "{name.trim_suffix("/")}/"
+  var ids = List<Id>()
+  for id, document in @documents {
+    if document.name == name or document.name.starts_with(folder) { ids.push(id) }
+  }
+
+  ids
+}
+
+pub fn Catalog.encode(self) -> List<u8> {
+  body = bytes.encode(self)
+  concat([header, xxh.xxh64(body).le_bytes(), body])
+}
+
+// `file` names the catalog in a failure.
+pub fn Catalog.decode(saved: [u8], file: Str) -> Catalog {
+  rest = saved.strip_prefix(header) else fail Damaged { file }
+  checksum = rest.le64(0) else fail Damaged { file }
+  if xxh.xxh64(rest[8..]) != checksum { fail Damaged { file } }
+  bytes.try_decode<Catalog>(rest[8..]) else fail Damaged { file }
+}
