@@ -2,6 +2,17 @@
 # Tries the built program, $PROGRAM, in an empty folder.
 set -eu
 
-echo 'a b c d e f' > first
-echo 'a b c d e g' > second
-test "$("$PROGRAM" first second)" = 0.3333
+mkdir jan
+echo 'a b c d e f' > jan/first
+"$PROGRAM" index init
+"$PROGRAM" index import jan jan
+test "$("$PROGRAM" index list)" = 'unreviewed jan/first'
+
+# A link or a pipe refuses its batch.
+mkdir linked piped
+ln -s ../jan/first linked/link
+mkfifo piped/pipe
+for batch in linked piped; do
+  if "$PROGRAM" index import $batch $batch 2> err; then exit 1; fi
+  grep -q "isn't an ordinary file" err
+done

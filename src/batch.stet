@@ -1,0 +1,49 @@
+// Reads a batch, which is a folder of UTF-8 text files.
+import cores
+import error
+import io
+import sha256
+import ./catalog { Digest }
+import ./minhash
+import ./words { Words }
+
+// Only this many texts are in memory at once.
+const files_at_once = 128
+
+pub data Incoming { name: Text, text: Text, keys: List<Int>, digest: Digest }
+
+// Passes on each document in the order of their names, and returns a digest of them all.
+pub fn each_document<E>(folder: Path, handle: fn(Incoming) fails E) -> Digest {
+  var digest = sha256.Sha256.new()
+  for chunk in list_files(folder).chunks(files_at_once) {
+    for document in cores.map(chunk, file => read_document(file)) {
+      digest.add(sha256.sha256(document.name))
+      digest.add(document.digest)
+      handle(document)
+    }
+  }
+
+  digest.digest()
+}
+
+fn list_files(folder: Path) -> List<io.WalkEntry> {
+  var files = io.walk(folder, enter: below => not is_hidden(below))
+  files.retain(entry => entry.stat.kind is not :folder and not is_hidden(entry.name))
+
+  // Passing over a link would leave a contract unread, with nobody the wiser.
+  for file in files {
+    if file.stat.kind is not :file { fail error.other("{file.name} isn't an ordinary file") }
+  }
+
+  if files.is_empty() { fail error.other("the batch's folder has no documents") }
+  files
+}
+
+fn is_hidden(path: Str) -> Bool { path.split('/').any(name => name.starts_with(".")) }
+
+fn read_document(file: io.WalkEntry) -> Incoming {
+  contents = io.read_text(file.path)
+  text = contents.trim_prefix("\u{feff}")
+  keys = minhash.keys(Words.of(text).sequences())
+  Incoming { name: file.name, text, keys, digest: sha256.sha256(text) }
+}

@@ -1,0 +1,108 @@
+// The index on disk, which is a folder with a catalog and the segments that it lists.
+//
+// A change seals its segment first and saves the catalog last. So whenever it's stopped, the
+// catalog is the old one or the new one, and all that it lists is there. A segment that isn't
+// listed is garbage, which the next change removes.
+import error
+import file_changes
+import file_trees
+import io
+import ./batch
+import ./catalog { Catalog, Document, Id, Place }
+import ./segment { Posting }
+
+const segment_prefix = "segment-"
+
+// The folder stays locked until the store is dropped.
+pub type Store { folder: Path, lock: io.Lock, pub readonly catalog: Catalog }
+
+// Makes an empty index, unless there's one already.
+pub fn create(folder: Path) {
+  io.make_folders(folder)
+  _lock = io.lock("{folder}/")
+  if io.exists("{folder}/catalog") {
+    _ = load_catalog(folder)
+    return io.sync(folder)
+  }
+
+  // A change removes files, so the folder mustn't be one that's used for anything else.
+  if io.list_names(folder).any(name => not file_trees.is_unfinished(name)) {
+    fail error.other("the folder for a new index has to be empty")
+  }
+
+  save_catalog(folder, Catalog.empty())
+}
+
+pub fn Store.open_to_read(folder: Path) -> Store { Store.open(folder, is_shared: true) }
+
+pub fn Store.open_to_change(folder: Path) -> Store {
+  store = Store.open(folder, is_shared: false)
+
+  // A run that was killed may have saved this catalog without making it durable.
+  io.sync(folder)
+  store.remove_garbage()
+  store
+}
+
+fn Store.open(folder: Path, is_shared: Bool) -> Store {
+  if not io.exists("{folder}/catalog") {
+    fail error.other("there's no index in that folder; init makes one")
+  }
+
+  lock = io.lock("{folder}/", shared: is_shared)
+  Store { folder, lock, catalog: load_catalog(folder) }
+}
+
+fn load_catalog(folder: Path) -> Catalog {
+  file = io.open("{folder}/catalog")
+  Catalog.decode(file.read_all(), file.name)
+}
+
+fn save_catalog(folder: Path, saved: Catalog) { io.save("{folder}/catalog", saved.encode()) }
+
+fn Store.remove_garbage(self) {
+  _ = file_changes.remove_temps(@folder)
+  listed = Set.of(@catalog.segments.map(sealed => Int(sealed.number)))
+  for name in io.list_names(@folder) {
+    digits = name.strip_prefix(segment_prefix) else continue
+    number = digits.parse_digits(10) else continue
+    if not listed.has(number) { io.remove(@segment_path(number)) }
+  }
+}
+
+fn Store.segment_path(self, number: Int) -> Path { "{@folder}/segment-{number}" }
+
+pub fn Store.text(self, id: Id) -> Text {
+  document = @catalog.documents[id]
+  place = document.place else panic("a withdrawn document is never read")
+  segment.read_text(io.open(@segment_path(place.segment)), place.extent) catch segment.Damaged(e) {
+    fail error.other("{e}, in the text of {document.name}")
+  }
+}
+
+// Adds the files in `source` as a batch. Returns false if it's there already, so that an import can
+// be run again after a kill.
+pub fn Store.import_batch(edit self, name: Str, source: Path) -> Bool {
+  if @catalog.batches.get(name) is some(digest) {
+    if batch.each_document(source, _ => {}) == digest { return false }
+    fail error.other("there's already a batch named {name}, with other contents")
+  }
+
+  number = @catalog.next_segment
+  var documents = List<Document>(), digest = [u8(0); 32]
+  directory = segment.seal(@segment_path(number), add_text => {
+    var postings = List<Posting>()
+    digest = batch.each_document(source, incoming => {
+      id = @catalog.documents.size + documents.size
+      for key in incoming.keys { postings.push(Posting { key, document: id }) }
+      place = Place { segment: number, extent: add_text(incoming.text) }
+      documents.push(Document { name: "{name}/{incoming.name}", place })
+    })
+
+    postings
+  })
+
+  @catalog.add_batch(name, digest, documents, directory)
+  save_catalog(@folder, @catalog)
+  true
+}
