@@ -45,6 +45,8 @@ spec fn keeps_history(before: [Document], after: [Document]) -> Bool {
 
 pub fn Catalog.empty() -> Catalog { Catalog {} }
 
+pub fn Catalog.status(self, id: Id) -> Status { @documents[id].status() }
+
 // Adds the documents that were sealed in segment `next_segment`.
 pub fn Catalog.add_batch(
   edit self,

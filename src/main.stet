@@ -3,7 +3,7 @@ import cli
 import error
 import io
 import printf
-import ./catalog { Id }
+import ./catalog { Catalog, Id }
 import ./store { Store }
 
 // Finds the reviewed document that each new one resembles, and shows the passages that differ.
@@ -15,9 +15,16 @@ data Options {
 type Command =
   | init                                     // make an empty index
   | add(batch: BatchName, folder: cli.File)  // add a folder of text files as one batch
+  | review(names: Names, Review)             // mark documents or batches as reviewed
+  | withdraw(names: Names)                   // never offer these documents or batches again
   | list                                     // list the documents, and the status of each
   | show(name: Text)                         // print a document's text
 
+data Review {
+  undo: Bool,  // mark them as unreviewed
+}
+
+type Names = List<Text> where it.size > 0
 type BatchName = Text where not it.is_empty() and not it.has('/'), "can't be empty or have a slash"
 
 Options is cli.Cli { index as "INDEX", command as "COMMAND" }
@@ -42,6 +49,8 @@ fn run(index: Path, command: Command) -> Text {
       ""
     }
     :add(batch, folder) => import_batch(index, batch, folder.path())
+    :review(names, options) => review(index, names, is_reviewed: not options.undo)
+    :withdraw(names) => withdraw(index, names)
     :list => list_documents(Store.open_to_read(index))
     :show(name) => show_document(Store.open_to_read(index), name)
   }
@@ -60,6 +69,37 @@ fn import_batch(index: Path, batch: Str, folder: Path) -> Text {
   ""
 }
 
+fn review(index: Path, names: [Text], is_reviewed: Bool) -> Text {
+  var opened = Store.open_to_change(index)
+  ids = select(opened.catalog, names, allows_withdrawn: false)
+  opened.set_reviewed(ids, is_reviewed)
+  log_count(if is_reviewed { "reviewed" } else { "unreviewed" }, ids.size)
+  ""
+}
+
+fn withdraw(index: Path, names: [Text]) -> Text {
+  var opened = Store.open_to_change(index)
+  ids = select(opened.catalog, names, allows_withdrawn: true)
+  opened.withdraw(ids)
+  log_count("withdrew", ids.size)
+  ""
+}
+
+// Returns the documents that the names stand for, each once and in order. Every name has to stand
+// for at least one.
+fn select(contents: Catalog, names: [Text], allows_withdrawn: Bool) -> List<Id> {
+  var selected = Set<Id>()
+  for name in names {
+    var ids = contents.named(name)
+    if ids.is_empty() { fail error.other("no document or batch is named {name}") }
+    if not allows_withdrawn { ids.retain(id => contents.status(id) != :withdrawn) }
+    if ids.is_empty() { fail error.other("{name} has been withdrawn") }
+    selected.extend(ids)
+  }
+
+  selected.keys().sorted()
+}
+
 fn list_documents(opened: Store) -> Text {
   var listing = ""
   for document in opened.catalog.documents {
@@ -74,6 +114,7 @@ fn list_documents(opened: Store) -> Text {
 fn show_document(opened: Store, name: Str) -> Text {
   id: Id = opened.catalog.documents.find_where(document => document.name == name)
     else fail error.other("no document is named {name}")
+  if opened.catalog.status(id) == :withdrawn { fail error.other("{name} has been withdrawn") }
   opened.text(id)
 }
 

@@ -1,6 +1,7 @@
 // These tests run the real main on a simulated machine.
 import server/scenarios {
-  CommandResult, check_all_or_nothing, read_file_bytes, remove_file, run_command, write_file,
+  CommandResult, check_all_or_nothing, check_concurrent, read_file_bytes, remove_file, run_command,
+  write_file,
 }
 
 // Returns lines of ten words each, such as "a0 a1 … a9", with no word repeated.
@@ -88,5 +89,63 @@ test "whatever fails, an import adds its whole batch or nothing" with scenarios 
   with_index(() => {
     run_all(["import jan jan"])
     check_all_or_nothing("ix import feb feb", reads: ["ix list", "ix show feb/memo"])
+  })
+}
+
+test "documents are marked by name or by batch" with scenarios {
+  with_index(() => {
+    run_all(["import jan jan", "import feb feb", "withdraw feb/memo"])
+    expect run_command("ix review jan feb jan/lease").stderr == "reviewed 3 documents\n"
+    run_all(["review --undo jan/sub"])
+    expect output("list").lines() == [
+      "reviewed   jan/lease",
+      "unreviewed jan/sub/loan",
+      "reviewed   feb/lease",
+      "withdrawn  feb/memo",
+    ]
+  })
+}
+
+test "one wrong name changes nothing" with scenarios {
+  with_index(() => {
+    run_all(["import jan jan"])
+    expect run_command("ix {each("review", "withdraw")} jan typo")
+      == refusal("no document or batch is named typo")
+    expect output("list") == "unreviewed jan/lease\nunreviewed jan/sub/loan\n"
+  })
+}
+
+test "a withdrawn document stays so, even if its batch is imported again" with scenarios {
+  with_index(() => {
+    run_all(["import jan jan", "withdraw jan/lease", "withdraw jan/lease", "import jan jan"])
+    expect run_command("ix {each("review", "show")} jan/lease")
+      == refusal("\"jan/lease\" has been withdrawn")
+    expect output("list") == "withdrawn  jan/lease\nunreviewed jan/sub/loan\n"
+  })
+}
+
+test "whatever fails, all the named documents are marked or none" with scenarios {
+  command = each("review", "withdraw")
+  with_index(() => {
+    run_all(["import jan jan"])
+    check_all_or_nothing("ix {command} jan", reads: ["ix list"])
+  })
+}
+
+table Concurrent | arguments: Str {
+  add            | "ix import feb feb"
+  add_copy       | "ix import copy jan"
+  review         | "ix review jan"
+  withdraw       | "ix withdraw jan/lease"
+  show           | "ix show jan/lease"
+}
+
+test "two commands at once act as if one ran after the other" (
+  first: Concurrent,
+  second: Concurrent,
+) with scenarios {
+  with_index(() => {
+    run_all(["import jan jan"])
+    check_concurrent(first.arguments, second.arguments, reads: ["ix list"])
   })
 }

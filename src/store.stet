@@ -106,3 +106,13 @@ pub fn Store.import_batch(edit self, name: Str, source: Path) -> Bool {
   save_catalog(@folder, @catalog)
   true
 }
+
+pub fn Store.set_reviewed(edit self, ids: [Id], is_reviewed: Bool) {
+  for id in ids { @catalog.set_reviewed(id, is_reviewed) }
+  save_catalog(@folder, @catalog)
+}
+
+pub fn Store.withdraw(edit self, ids: [Id]) {
+  for id in ids { @catalog.withdraw(id) }
+  save_catalog(@folder, @catalog)
+}
