@@ -1,0 +1,77 @@
+// Compares many similar documents exactly, and quickly.
+//
+// A thousand copies of a template make half a million candidate pairs, which is too many to compare
+// sequence by sequence. So each different sequence gets a number, in the order that they're first
+// seen. A copy of the template is then a few runs of consecutive numbers, about two for each edit,
+// and a comparison takes a step for each run.
+import ./similarity { Similarity }
+
+// The numbers from `first` up to `end`.
+data Run { first: Size, end: Size }
+
+// Profiles can only be compared if they come from the same dictionary.
+pub type Profile {
+  in_text_order: List<Run>,
+  sorted: List<Run>,  // These don't overlap.
+  count: Size,        // How many different sequences there are.
+}
+
+// A sequence's number is its position in the set.
+pub type Dictionary { sequences: Set<Text> = Set() }
+
+pub fn Dictionary.new() -> Dictionary { Dictionary {} }
+
+pub fn Dictionary.profile(edit self, sequences: [Str]) -> Profile {
+  var runs = List<Run>(), expected = 0
+  for sequence in sequences {
+    number = @number(sequence, expected)
+    if number == expected and not runs.is_empty() {
+      runs[runs.size - 1].end += 1
+    } else {
+      runs.push(Run { first: number, end: number + 1 })
+    }
+
+    expected = number + 1
+  }
+
+  sorted = union(runs)
+  Profile { in_text_order: runs, sorted, count: sorted.sum(run => run.end - run.first) }
+}
+
+// Trying the `expected` number first saves hashing nearly all of a template's copy.
+fn Dictionary.number(edit self, sequence: Str, expected: Size) -> Size {
+  if expected < @sequences.size and @sequences.key_at(expected) == sequence { return expected }
+  if @sequences.add(sequence) { return @sequences.size - 1 }
+  @sequences.position(sequence) else panic("the sequence is in the set")
+}
+
+fn union(runs: [Run]) -> List<Run> {
+  var merged = List<Run>()
+  for run in runs.sorted_by(run => run.first) {
+    if edit merged.last() is some(last) and run.first <= last.end {
+      last.end = max(last.end, run.end)
+    } else {
+      merged.push(run)
+    }
+  }
+
+  merged
+}
+
+pub fn Profile.similarity(self, other: Profile) -> Similarity {
+  var shared = 0, our_at = 0, their_at = 0
+  while our_at < @sorted.size and their_at < other.sorted.size {
+    ours = @sorted[our_at]
+    theirs = other.sorted[their_at]
+    shared += max(0, min(ours.end, theirs.end) - max(ours.first, theirs.first))
+    our_at += Int(ours.end <= theirs.end)
+    their_at += Int(theirs.end <= ours.end)
+  }
+
+  Similarity { shared, total: @count + other.count - shared }
+}
+
+// Two texts can share every sequence and still differ, in their order or in what they repeat.
+pub fn Profile.has_same_words(self, other: Profile) -> Bool {
+  @in_text_order == other.in_text_order
+}

@@ -1,0 +1,24 @@
+import ./words { Words }
+
+// With only two words, sequences are often shared and repeated.
+test "profiles give the same answers as the plain comparison" (documents: List<List<Bool>>) {
+  texts = documents.first_items(12)
+    .map(document => Words.of(document.map(is_a => if is_a { "a" } else { "b" }).join(" ")))
+  var dictionary = Dictionary.new()
+  profiles = texts.map(text => dictionary.profile(text.sequences()))
+  for i, ours in texts {
+    for j, theirs in texts {
+      expect profiles[i].similarity(profiles[j])
+        == Similarity.between(ours.sequences(), theirs.sequences())
+      expect profiles[i].has_same_words(profiles[j]) == (ours.list() == theirs.list())
+    }
+  }
+}
+
+test "an edited copy of a template is a few runs" {
+  template = List.filled_by(1000, i => "w{i}").join(" ")
+  var dictionary = Dictionary.new()
+  _ = dictionary.profile(Words.of(template).sequences())
+  edited = dictionary.profile(Words.of(template.replace("w500", "x")).sequences())
+  expect edited.sorted.size == 2 and edited.in_text_order.size == 3
+}
