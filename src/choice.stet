@@ -1,0 +1,93 @@
+// Chooses which of a document's candidates to report.
+import ./catalog { Catalog, Id }
+import ./similarity { Similarity, Threshold }
+
+// Another document, and how it compares with the one that's being reported on.
+pub data Candidate { id: Id, similarity: Similarity, is_identical: Bool }
+
+pub data Choice {
+  reviewed: Candidate?,    // The closest reviewed document, which is the match.
+  unreviewed: Candidate?,  // The closest earlier one that's still to be read, if that's closer.
+}
+
+pub fn choose(
+  contents: Catalog,
+  document: Id,
+  candidates: [Candidate],
+  threshold: Threshold,
+) -> Choice {
+  // The match is another document, which has been reviewed and hasn't been withdrawn.
+  claim if result.reviewed is some(chosen) {
+    candidates.has(chosen)
+      and chosen.id != document
+      and contents.documents[chosen.id].is_reviewed
+      and contents.documents[chosen.id].place is not none
+      and chosen.similarity.meets(threshold)
+  }
+
+  claim if result.unreviewed is some(chosen) {
+    candidates.has(chosen)
+      and chosen.id < document
+      and not contents.documents[chosen.id].is_reviewed
+      and contents.documents[chosen.id].place is not none
+      and chosen.similarity.meets(threshold)
+  }
+
+  // If any reviewed candidate is close enough, there's a match, and none is closer.
+  claim every other in candidates {
+    if other.id != document
+        and contents.status(other.id) == :reviewed
+        and other.similarity.meets(threshold) {
+      result.reviewed is some(chosen) and is_as_close(chosen, other)
+    }
+  }
+
+  // An earlier copy of the same text never goes unmentioned, whether or not it has been reviewed.
+  claim every other in candidates {
+    if other.id < document
+        and contents.status(other.id) != :withdrawn
+        and other.is_identical
+        and other.similarity.meets(threshold) {
+      (result.reviewed is some(chosen) and chosen.is_identical)
+        or (result.unreviewed is some(earlier) and earlier.is_identical)
+    }
+  }
+
+  var reviewed: Candidate? = none, unreviewed: Candidate? = none
+  for candidate in candidates {
+    if candidate.id == document or not candidate.similarity.meets(threshold) { continue }
+    match contents.status(candidate.id) {
+      :reviewed => reviewed = better(reviewed, candidate)
+      :unreviewed => if candidate.id < document { unreviewed = better(unreviewed, candidate) }
+      :withdrawn => {}
+    }
+  }
+
+  if reviewed is some(best) and unreviewed is some(other) and not other.is_closer(best) {
+    unreviewed = none
+  }
+
+  Choice { reviewed, unreviewed }
+}
+
+spec fn is_as_close(chosen: Candidate, other: Candidate) -> Bool {
+  chosen.is_identical
+    or (not other.is_identical
+      and chosen.similarity.shared * other.similarity.total
+        >= other.similarity.shared * chosen.similarity.total)
+}
+
+// Of two that are equally close, the earlier document wins.
+fn better(best: Candidate?, other: Candidate) -> Candidate {
+  held = best else return other
+  if other.is_closer(held) or (other.id < held.id and not held.is_closer(other)) {
+    other
+  } else {
+    held
+  }
+}
+
+fn Candidate.is_closer(self, other: Candidate) -> Bool {
+  if @is_identical or other.is_identical { return not other.is_identical }
+  @similarity.is_above(other.similarity)
+}
