@@ -80,6 +80,18 @@ pub fn Store.text(self, id: Id) -> Text {
   }
 }
 
+// Returns the documents that have each of the sorted `keys`, apart from those that are withdrawn.
+pub fn Store.documents_by_key(self, keys: [Int]) -> List<List<Id>> {
+  var buckets = List.filled(keys.size, List<Id>())
+  for sealed in @catalog.segments {
+    segment.join(io.open(@segment_path(sealed.number)), sealed.directory, keys, (position, id) => {
+      if @catalog.status(id) != :withdrawn { buckets[position].push(id) }
+    })
+  }
+
+  buckets
+}
+
 // Adds the files in `source` as a batch. Returns false if it's there already, so that an import can
 // be run again after a kill.
 pub fn Store.import_batch(edit self, name: Str, source: Path) -> Bool {

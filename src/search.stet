@@ -1,0 +1,106 @@
+// Finds each document's candidates, by joining its keys against the segments, and compares them.
+import cores
+import graph
+import parallel
+import ./catalog { Id }
+import ./choice { Candidate, Choice }
+import ./minhash
+import ./profiles { Dictionary, Profile }
+import ./similarity { Threshold }
+import ./store { Store }
+import ./words { Words }
+
+// Only this many of a family's texts are in memory at once.
+const texts_at_once = 64
+
+// A bucket lists the documents that have one key. A target is a document that's being searched for,
+// and its candidates are the documents in its buckets.
+data Target { id: Id, buckets: List<Size> }
+
+// Documents that are connected by their buckets. No candidate is outside its target's family, so
+// each family has a dictionary of its own, which is dropped once it has been compared.
+data Family { members: List<Id> = [], targets: List<Target> = [] }
+
+data Plan {
+  buckets: List<List<Id>>,
+  families: List<Family>,
+  positions: List<Size>,  // By id, where a document is among its family's members.
+}
+
+// Returns the choice for each of `ids`, none of which may be withdrawn.
+pub fn closest(index: Store, ids: [Id], threshold: Threshold) -> Map<Id, Choice> {
+  plan = make_plan(index, ids)
+  choices = cores.map(plan.families, family => {
+    members = profile_members(index, family)
+    parallel.map(family.targets, target => {
+      candidates = plan.compare(target, members)
+      (target.id, choice.choose(index.catalog, target.id, candidates, threshold))
+    })
+  })
+
+  Map.of_pairs(choices.flat_map(pairs => copy pairs))
+}
+
+fn make_plan(index: Store, ids: [Id]) -> Plan {
+  keys_by_target = cores.map(ids, id => minhash.keys(Words.of(index.text(id)).sequences()))
+  keys = Set.of(keys_by_target.flat_map(own => copy own).sorted())
+  buckets = index.documents_by_key(keys.keys())
+
+  var connected = graph.UnionFind.new()
+  var is_member = List.filled(index.catalog.documents.size, false)
+  for bucket in buckets {
+    for id in bucket {
+      _ = connected.union(bucket[0], id)
+      is_member[id] = true
+    }
+  }
+
+  var families = Map<Size, Family>(), positions = List<Size>.filled(is_member.size, 0)
+  for id in 0..is_member.size {
+    if not is_member[id] { continue }
+    edit family = families.get_or_insert(connected.find(id), Family {})
+    positions[id] = family.members.size
+    family.members.push(id)
+  }
+
+  for at, id in ids {
+    own = keys_by_target[at].map(key => Size(keys.position(key) else panic("each key was added")))
+    families[connected.find(id)].targets.push(Target { id, buckets: own })
+  }
+
+  Plan { buckets, families: families.values(), positions }
+}
+
+fn profile_members(index: Store, family: Family) -> List<Profile> {
+  var dictionary = Dictionary.new(), members = List<Profile>()
+  for chunk in family.members.chunks(texts_at_once) {
+    texts = chunk.map(id => index.text(id))
+    for words in parallel.map(texts, text => Words.of(text)) {
+      members.push(dictionary.profile(words.sequences()))
+    }
+  }
+
+  members
+}
+
+// Compares the target with each of its candidates, once. `members` are its family's profiles.
+fn Plan.compare(self, target: Target, members: [Profile]) -> List<Candidate> {
+  ours = members[@positions[target.id]]
+  var is_compared = List.filled(members.size, false), candidates = List<Candidate>()
+  for bucket in target.buckets {
+    for id in @buckets[bucket] {
+      position = @positions[id]
+      if is_compared[position] { continue }
+      is_compared[position] = true
+
+      theirs = members[position]
+      candidates.push(Candidate {
+        id,
+        similarity: ours.similarity(theirs),
+        is_identical: ours.has_same_words(theirs),
+      })
+    }
+  }
+
+  candidates
+}
