@@ -4,6 +4,9 @@ import error
 import io
 import printf
 import ./catalog { Catalog, Id }
+import ./findings
+import ./report
+import ./similarity { Threshold }
 import ./store { Store }
 
 // Finds the reviewed document that each new one resembles, and shows the passages that differ.
@@ -13,12 +16,18 @@ data Options {
 }
 
 type Command =
-  | init                                     // make an empty index
-  | add(batch: BatchName, folder: cli.File)  // add a folder of text files as one batch
-  | review(names: Names, Review)             // mark documents or batches as reviewed
-  | withdraw(names: Names)                   // never offer these documents or batches again
-  | list                                     // list the documents, and the status of each
-  | show(name: Text)                         // print a document's text
+  | init  // make an empty index
+  // add a folder of text files, and report on them
+  | add(batch: BatchName, folder: cli.File, Report)
+  | report(names: Names, Report)  // report on documents or batches again
+  | review(names: Names, Review)  // mark documents or batches as reviewed
+  | withdraw(names: Names)        // never offer these documents or batches again
+  | list                          // list the documents, and the status of each
+  | show(name: Text)              // print a document's text
+
+data Report {
+  threshold: Threshold = 0.7,  // the least similarity that a match may have
+}
 
 data Review {
   undo: Bool,  // mark them as unreviewed
@@ -48,7 +57,11 @@ fn run(index: Path, command: Command) -> Text {
       store.create(index)
       ""
     }
-    :add(batch, folder) => import_batch(index, batch, folder.path())
+    :add(batch, folder, options) => import_batch(index, batch, folder.path(), options)
+    :report(names, options) => {
+      opened = Store.open_to_read(index)
+      report_on(opened, select(opened.catalog, names, allows_withdrawn: false), options)
+    }
     :review(names, options) => review(index, names, is_reviewed: not options.undo)
     :withdraw(names) => withdraw(index, names)
     :list => list_documents(Store.open_to_read(index))
@@ -56,7 +69,7 @@ fn run(index: Path, command: Command) -> Text {
   }
 }
 
-fn import_batch(index: Path, batch: Str, folder: Path) -> Text {
+fn import_batch(index: Path, batch: Str, folder: Path, options: Report) -> Text {
   var opened = Store.open_to_change(index)
   is_new = opened.import_batch(batch, folder)
   ids = opened.catalog.named(batch)
@@ -66,7 +79,11 @@ fn import_batch(index: Path, batch: Str, folder: Path) -> Text {
     Log.line("this batch had already been imported")
   }
 
-  ""
+  report_on(opened, ids.filter(id => opened.catalog.status(id) != :withdrawn), options)
+}
+
+fn report_on(opened: Store, ids: [Id], options: Report) -> Text {
+  findings.find(opened, ids, options.threshold).map(finding => report.as_text(finding)).join("")
 }
 
 fn review(index: Path, names: [Text], is_reviewed: Bool) -> Text {

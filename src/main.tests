@@ -88,7 +88,7 @@ test "whatever fails, an index is made or isn't" with scenarios {
 test "whatever fails, an import adds its whole batch or nothing" with scenarios {
   with_index(() => {
     run_all(["import jan jan"])
-    check_all_or_nothing("ix import feb feb", reads: ["ix list", "ix show feb/memo"])
+    check_all_or_nothing("ix import feb feb", reads: ["ix list", "ix report feb"])
   })
 }
 
@@ -118,7 +118,7 @@ test "one wrong name changes nothing" with scenarios {
 test "a withdrawn document stays so, even if its batch is imported again" with scenarios {
   with_index(() => {
     run_all(["import jan jan", "withdraw jan/lease", "withdraw jan/lease", "import jan jan"])
-    expect run_command("ix {each("review", "show")} jan/lease")
+    expect run_command("ix {each("review", "report", "show")} jan/lease")
       == refusal("\"jan/lease\" has been withdrawn")
     expect output("list") == "withdrawn  jan/lease\nunreviewed jan/sub/loan\n"
   })
@@ -147,5 +147,108 @@ test "two commands at once act as if one ran after the other" (
   with_index(() => {
     run_all(["import jan jan"])
     check_concurrent(first.arguments, second.arguments, reads: ["ix list"])
+  })
+}
+
+test "an import shows only what differs from the reviewed match" with scenarios {
+  with_index(() => {
+    run_all(["import jan jan", "review jan"])
+    expect output("import feb feb") == """
+      feb/lease
+        reviewed match: jan/lease (0.9009, 91 of 101 sequences)
+        @ line 6 (line 6 of the match)
+            a50 a51 a52 a53 a54
+          - a55
+          + changed
+            a56 a57 a58 a59 a60
+      feb/memo
+        no reviewed match: 10 words to read
+
+      """
+  })
+}
+
+test "nothing is hidden by a document that nobody has read" with scenarios {
+  with_index(() => {
+    run_all(["import jan jan", "import feb feb"])
+    expect output("report feb/lease") == """
+      feb/lease
+        no reviewed match: 100 words to read
+        not yet reviewed: jan/lease (0.9009, 91 of 101 sequences)
+
+      """
+  })
+}
+
+test "a match has to meet the threshold" with scenarios {
+  with_index(() => {
+    run_all(["import jan jan", "review jan", "import feb feb"])
+    expect output("report feb --threshold 0.9009").contains("jan/lease")
+    expect not output("report feb --threshold 0.901").contains("jan/lease")
+    for wrong in ["0", "1.01", "80", "0.70001", "x"] {
+      expect run_command("ix report feb --threshold {wrong}").exit_code == 2
+    }
+  })
+}
+
+test "a withdrawn match gives way to the next closest" with scenarios {
+  with_index(() => {
+    run_all(["import jan jan", "import feb feb", "review jan feb"])
+    expect output("import copy jan").contains("reviewed match: jan/lease (1.0000")
+    run_all(["withdraw jan"])
+    reported = output("report copy")
+    expect reported.contains("reviewed match: feb/lease") and not reported.contains("jan/")
+    expect output("import jan jan") == ""
+  })
+}
+
+test "the same text is always found, in its own batch or a later one" (text: Text) with scenarios {
+  with_index(() => {
+    write_file("twins/a", "\u{feff}{text}")
+    write_file("twins/b", "\u{feff}\n{text.replace(" ", " \r\n")}")
+    expect output("import first twins --threshold 1").count("yet reviewed: first/a (1.0000") == 1
+    run_all(["review first"])
+    reported = output("import second twins --threshold 1")
+    expect reported.count("match: first/a (1.0000") == 2 and reported.count(", identical)") == 2
+    expect not reported.contains("@")
+  })
+}
+
+test "a text that only shares every sequence isn't called identical" with scenarios {
+  with_index(() => {
+    write_file("loop/a", "a b c d e a b c d")
+    write_file("loop/b", "a b c d e a b c d e")
+    run_all(["import loop loop", "review loop/a"])
+    reported = output("report loop/b")
+    expect reported.contains("(1.0000, 5 of 5 sequences)\n") and reported.contains("+ e\n")
+  })
+}
+
+test "a document can't send codes to the terminal" with scenarios {
+  with_index(() => {
+    write_file("feb/lease", prose("a", 10) + "\u{1b}[8m hidden\nwords")
+    run_all(["import jan jan", "review jan"])
+    expect output("import feb feb").contains("    + \u{fffd}[8m hidden\n    + words\n")
+  })
+}
+
+test "a damaged index gives an error or the right answer" (is_catalog: Bool, position: u16)
+    with scenarios {
+  with_index(() => {
+    run_all(["import jan jan", "review jan"])
+    right = output("import feb feb")
+    path = if is_catalog { "ix/catalog" } else { "ix/segment-1" }
+    var saved = read_file_bytes(path) else panic("the import wrote it")
+    at = Int(position) * 37 % saved.size
+    saved[at] ^= 4
+    write_file(path, saved)
+
+    // Only the text of the loan, which is no candidate, goes unread.
+    ran = run_command("ix report feb")
+    if not is_catalog and prose("a", 10).size <= at < 2 * prose("a", 10).size {
+      expect ran == CommandResult { stdout: right }
+    } else {
+      expect ran.exit_code == 1 and ran.stdout == "" and ran.stderr.contains("is damaged")
+    }
   })
 }

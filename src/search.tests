@@ -1,4 +1,3 @@
-import io
 import system { FakeDisk }
 import ./catalog { Status }
 import ./similarity { Similarity }

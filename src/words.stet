@@ -43,6 +43,20 @@ pub fn Words.run(self, first: Size, end: Size) -> Str {
   @joined[@starts[first]..if end == @count() { @joined.size } else { @starts[end] - 1 }]
 }
 
+// Like `run`, but with a line break wherever the document has any.
+pub fn Words.excerpt(self, first: Size, end: Size) -> Text {
+  var excerpt = ""
+  for at in first..end {
+    if at > first {
+      excerpt.push(if @lines[at] == @lines[at - 1] { ' ' } else { '\n' })
+    }
+
+    excerpt.add(@run(at, at + 1))
+  }
+
+  excerpt
+}
+
 pub fn Words.list(self) -> List<Str> { List.filled_by(@count(), at => @run(at, at + 1)) }
 
 // Returns the line of the word at `at`. Past the last word, that's the last word's line.

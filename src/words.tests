@@ -4,6 +4,7 @@ expect Words.of(" Pay\u{a0}$1,000,\r\n\tnow. ").list() == ["Pay", "$1,000,", "no
 expect Words.of("a b c d\ne  f").sequences() == ["a b c d e", "b c d e f"]
 expect Words.of("a  b").sequences() == ["a b"]
 expect Words.of(" \n").sequences() == [""]
+expect Words.of("a b  c\r\n\n d e").excerpt(1, 4) == "b c\nd"
 
 test "a word knows its line" {
   words = Words.of("a b\r\n\nc\n\n")

@@ -1,0 +1,74 @@
+// Works out what to tell a reviewer about each document.
+import cores
+import ./catalog { Id }
+import ./choice { Candidate, Choice }
+import ./passages { Passage }
+import ./search
+import ./similarity { Fraction, Similarity, Threshold }
+import ./store { Store }
+import ./words { Words }
+
+pub data Resemblance {
+  name: Text,
+  similarity: Fraction,
+  shared_sequences: Size,
+  total_sequences: Size,
+  is_identical: Bool,
+}
+
+pub data Finding {
+  name: Text,
+  words: Size,
+  reviewed_match: Resemblance?,
+  passages: List<Passage>?,  // Where it differs from the reviewed match, if it has one.
+  closer_unreviewed: Resemblance?,
+}
+
+// Returns a finding for each of `ids`, none of which may be withdrawn.
+pub fn find(index: Store, ids: [Id], threshold: Threshold) -> List<Finding> {
+  choices = search.closest(index, ids, threshold)
+  cores.map(ids, id => examine(index, id, choices[id]))
+}
+
+fn examine(index: Store, id: Id, choice: Choice) -> Finding {
+  ours = Words.of(index.text(id))
+  var finding = Finding {
+    name: index.catalog.documents[id].name,
+    words: ours.count(),
+    reviewed_match: none,
+    passages: none,
+    closer_unreviewed: none,
+  }
+
+  if choice.reviewed is some(chosen) {
+    theirs = Words.of(index.text(chosen.id))
+    finding.reviewed_match = recount(index.catalog.documents[chosen.id].name, chosen, ours, theirs)
+    finding.passages = passages.between(theirs, ours)
+  }
+
+  if choice.unreviewed is some(chosen) {
+    theirs = Words.of(index.text(chosen.id))
+    finding.closer_unreviewed =
+      recount(index.catalog.documents[chosen.id].name, chosen, ours, theirs)
+  }
+
+  finding
+}
+
+// The search's quick comparison is only tested, so whatever is reported is counted again from the
+// two texts, by the plain comparison that's proved.
+fn recount(name: Str, chosen: Candidate, ours: Words, theirs: Words) -> Resemblance {
+  counts = Similarity.between(ours.sequences(), theirs.sequences())
+  is_identical = ours.run(0, ours.count()) == theirs.run(0, theirs.count())
+  if counts != chosen.similarity or is_identical != chosen.is_identical {
+    panic("the quick comparison disagrees with the plain one")
+  }
+
+  Resemblance {
+    name,
+    similarity: counts.fraction(),
+    shared_sequences: counts.shared,
+    total_sequences: counts.total,
+    is_identical,
+  }
+}

@@ -1,0 +1,48 @@
+// Writes findings for people to read.
+import printf
+import ./findings { Finding, Resemblance }
+import ./passages { Passage }
+
+pub fn as_text(finding: Finding) -> Text {
+  var out = ""
+  add_line(edit out, finding.name)
+  if finding.reviewed_match is some(reviewed) {
+    add_line(edit out, "  reviewed match: {describe(reviewed)}")
+  } else {
+    add_line(edit out, "  no reviewed match: {finding.words.with_noun("word", "words")} to read")
+  }
+
+  if finding.closer_unreviewed is some(earlier) {
+    add_line(edit out, "  not yet reviewed: {describe(earlier)}")
+  }
+
+  if finding.passages is some(differing) {
+    for passage in differing { add_passage(edit out, passage) }
+  }
+
+  out
+}
+
+fn describe(other: Resemblance) -> Text {
+  counts = "{other.shared_sequences} of {other.total_sequences} sequences"
+  "{other.name} ({other.similarity}, {counts}{if other.is_identical { ", identical" } else { "" }})"
+}
+
+fn add_passage(edit out: Text, passage: Passage) {
+  add_line(edit out, "  @ line {passage.line} (line {passage.match_line} of the match)")
+  add_marked(edit out, ' ', passage.before)
+  add_marked(edit out, '-', passage.removed)
+  add_marked(edit out, '+', passage.added)
+  add_marked(edit out, ' ', passage.after)
+}
+
+fn add_marked(edit out: Text, mark: Char, text: Str) {
+  for line in text.lines() { add_line(edit out, "    {mark} {line}") }
+}
+
+// The other side wrote these documents, so they mustn't be able to hide words by a terminal's
+// codes.
+fn add_line(edit out: Text, line: Str) {
+  out.add(printf.replace_control_chars(line))
+  out.push('\n')
+}
