@@ -74,6 +74,29 @@ pub fn Catalog.withdraw(edit self, id: Id) {
   @documents[id].place = none
 }
 
+// Whether compacting would gain nothing.
+pub fn Catalog.is_compact(self) -> Bool {
+  @segments.size <= 1
+    and @segments.sum(sealed => sealed.document_count)
+      == @documents.count(document => document.place is not none)
+}
+
+// Replaces every segment by segment `next_segment`, which has each remaining text at its extent.
+pub fn Catalog.replace_segments(edit self, extents: Map<Id, Extent>, directory: Extent) {
+  claim @documents.size == old @documents.size
+  claim every id in 0..@documents.size { @documents[id].status() == (old @documents)[id].status() }
+
+  number = @next_segment
+  for id, edit document in @documents {
+    if document.place is not none {
+      document.place = Place { segment: number, extent: extents[id] }
+    }
+  }
+
+  @segments = [Segment { number, directory, document_count: extents.size }]
+  @next_segment += 1
+}
+
 // Returns the documents that a name stands for. It may be a document's, or that of a batch or a
 // folder in one.
 pub fn Catalog.named(self, name: Str) -> List<Id> {

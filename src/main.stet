@@ -24,6 +24,7 @@ type Command =
   | withdraw(names: Names)        // never offer these documents or batches again
   | list                          // list the documents, and the status of each
   | show(name: Text)              // print a document's text
+  | compact                       // merge the segments, and erase withdrawn texts
 
 data Report {
   threshold: Threshold = 0.7,  // the least similarity that a match may have
@@ -66,6 +67,11 @@ fn run(index: Path, command: Command) -> Text {
     :withdraw(names) => withdraw(index, names)
     :list => list_documents(Store.open_to_read(index))
     :show(name) => show_document(Store.open_to_read(index), name)
+    :compact => {
+      var opened = Store.open_to_change(index)
+      opened.compact()
+      ""
+    }
   }
 }
 

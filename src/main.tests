@@ -1,7 +1,7 @@
 // These tests run the real main on a simulated machine.
 import server/scenarios {
-  CommandResult, check_all_or_nothing, check_concurrent, read_file_bytes, remove_file, run_command,
-  write_file,
+  CommandResult, check_all_or_nothing, check_concurrent, count_files_containing, read_file_bytes,
+  remove_file, run_command, write_file,
 }
 
 // Returns lines of ten words each, such as "a0 a1 … a9", with no word repeated.
@@ -145,7 +145,7 @@ test "two commands at once act as if one ran after the other" (
   second: Concurrent,
 ) with scenarios {
   with_index(() => {
-    run_all(["import jan jan"])
+    run_all(["import jan jan", "withdraw jan/sub"])
     check_concurrent(first.arguments, second.arguments, reads: ["ix list"])
   })
 }
@@ -250,5 +250,33 @@ test "a damaged index gives an error or the right answer" (is_catalog: Bool, pos
     } else {
       expect ran.exit_code == 1 and ran.stdout == "" and ran.stderr.contains("is damaged")
     }
+  })
+}
+
+test "compacting erases withdrawn texts, and changes no answer" with scenarios {
+  with_index(() => {
+    run_all(["compact", "import jan jan", "import feb feb", "review jan", "withdraw jan/sub"])
+    remove_file("jan/sub/loan")
+    before = output("list") + output("report jan feb")
+    expect count_files_containing("b50 b51") == 1
+
+    run_all(["compact"])
+    expect count_files_containing("b50 b51") == 0
+    expect output("list") + output("report jan feb") == before
+    expect output("import copy feb").contains("reviewed match: jan/lease")
+  })
+}
+
+test "an index whose documents are all withdrawn can be compacted and used" with scenarios {
+  with_index(() => {
+    run_all(["import jan jan", "review jan", "withdraw jan", "compact"])
+    expect not output("import feb feb").contains("jan/")
+  })
+}
+
+test "whatever fails, compacting loses nothing" with scenarios {
+  with_index(() => {
+    run_all(["import jan jan", "import feb feb", "review jan", "withdraw jan/sub"])
+    check_all_or_nothing("ix compact", reads: ["ix list", "ix report jan feb"])
   })
 }

@@ -4,7 +4,6 @@ import graph
 import parallel
 import ./catalog { Id }
 import ./choice { Candidate, Choice }
-import ./minhash
 import ./profiles { Dictionary, Profile }
 import ./similarity { Threshold }
 import ./store { Store }
@@ -42,7 +41,7 @@ pub fn closest(index: Store, ids: [Id], threshold: Threshold) -> Map<Id, Choice>
 }
 
 fn make_plan(index: Store, ids: [Id]) -> Plan {
-  keys_by_target = cores.map(ids, id => minhash.keys(Words.of(index.text(id)).sequences()))
+  keys_by_target = cores.map(ids, id => index.keys(id))
   keys = Set.of(keys_by_target.flat_map(own => copy own).sorted())
   buckets = index.documents_by_key(keys.keys())
 

@@ -70,11 +70,17 @@ fn score(candidate: Candidate?) -> F64 {
   if found.is_identical { 2.0 } else { F64(found.similarity.shared) / F64(found.similarity.total) }
 }
 
-test "the index finds what comparing every pair does" (drafts: Drafts, skipped: Few) {
+test "the index finds what comparing every pair does" (
+  drafts: Drafts,
+  skipped: Few,
+  compacts: Bool,
+) {
   ids = List<Id>
     .filled_by(drafts.size, id => id)
     .filter(id => id >= skipped and drafts[id].status != :withdrawn)
-  choices = closest(stored(drafts), ids, 0.8)
+  var index = stored(drafts)
+  if compacts { index.compact() }
+  choices = closest(index, ids, 0.8)
   expect choices.size == ids.size
   for id in ids {
     reviewed = model_best(drafts, id, :reviewed)

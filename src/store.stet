@@ -3,15 +3,21 @@
 // A change seals its segment first and saves the catalog last. So whenever it's stopped, the
 // catalog is the old one or the new one, and all that it lists is there. A segment that isn't
 // listed is garbage, which the next change removes.
+import cores
 import error
 import file_changes
 import file_trees
 import io
 import ./batch
 import ./catalog { Catalog, Document, Id, Place }
-import ./segment { Posting }
+import ./minhash
+import ./segment { Extent, Posting }
+import ./words { Words }
 
 const segment_prefix = "segment-"
+
+// Only this many texts are in memory at once.
+const texts_at_once = 128
 
 // The folder stays locked until the store is dropped.
 pub type Store { folder: Path, lock: io.Lock, pub readonly catalog: Catalog }
@@ -80,6 +86,8 @@ pub fn Store.text(self, id: Id) -> Text {
   }
 }
 
+pub fn Store.keys(self, id: Id) -> List<Int> { minhash.keys(Words.of(@text(id)).sequences()) }
+
 // Returns the documents that have each of the sorted `keys`, apart from those that are withdrawn.
 pub fn Store.documents_by_key(self, keys: [Int]) -> List<List<Id>> {
   var buckets = List.filled(keys.size, List<Id>())
@@ -127,4 +135,29 @@ pub fn Store.set_reviewed(edit self, ids: [Id], is_reviewed: Bool) {
 pub fn Store.withdraw(edit self, ids: [Id]) {
   for id in ids { @catalog.withdraw(id) }
   save_catalog(@folder, @catalog)
+}
+
+// Rewrites the index as one segment, which leaves out the withdrawn documents' texts and keys.
+pub fn Store.compact(edit self) {
+  if @catalog.is_compact() { return }
+
+  remaining = List<Id>
+    .filled_by(@catalog.documents.size, id => id)
+    .filter(id => @catalog.status(id) != :withdrawn)
+  var extents = Map<Id, Extent>()
+  directory = segment.seal(@segment_path(@catalog.next_segment), add_text => {
+    var postings = List<Posting>()
+    for chunk in remaining.chunks(texts_at_once) {
+      for (id, text, keys) in cores.map(chunk, id => (id, @text(id), @keys(id))) {
+        extents[id] = add_text(text)
+        for key in keys { postings.push(Posting { key, document: id }) }
+      }
+    }
+
+    postings
+  })
+
+  @catalog.replace_segments(extents, directory)
+  save_catalog(@folder, @catalog)
+  @remove_garbage()
 }
