@@ -9,11 +9,12 @@ import ./similarity { Similarity }
 // The numbers from `first` up to `end`.
 data Run { first: Size, end: Size }
 
-// Profiles can only be compared if they come from the same dictionary.
+// Two profiles can be compared if they come from the same dictionary, and it has all the sequences
+// of at least one of them.
 pub type Profile {
   in_text_order: List<Run>,
   sorted: List<Run>,  // These don't overlap.
-  count: Size,        // How many different sequences there are.
+  count: Size,        // How many different sequences there are, even if they have no number.
 }
 
 // A sequence's number is its position in the set.
@@ -21,10 +22,25 @@ pub type Dictionary { sequences: Set<Text> = Set() }
 
 pub fn Dictionary.new() -> Dictionary { Dictionary {} }
 
-pub fn Dictionary.profile(edit self, sequences: [Str]) -> Profile {
-  var runs = List<Run>(), expected = 0
+pub fn Dictionary.add(edit self, sequences: [Str]) {
+  var expected = 0
   for sequence in sequences {
-    number = @number(sequence, expected)
+    if @number(sequence, expected) is some(number) {
+      expected = number + 1
+    } else {
+      @sequences.add(sequence)
+    }
+  }
+}
+
+pub fn Dictionary.profile(self, sequences: [Str]) -> Profile {
+  var runs = List<Run>(), unnumbered = Set<Str>(), expected = 0
+  for sequence in sequences {
+    number = @number(sequence, expected) else {
+      unnumbered.add(sequence)
+      continue
+    }
+
     if number == expected and not runs.is_empty() {
       runs[runs.size - 1].end += 1
     } else {
@@ -35,14 +51,14 @@ pub fn Dictionary.profile(edit self, sequences: [Str]) -> Profile {
   }
 
   sorted = union(runs)
-  Profile { in_text_order: runs, sorted, count: sorted.sum(run => run.end - run.first) }
+  count = sorted.sum(run => run.end - run.first) + unnumbered.size
+  Profile { in_text_order: runs, sorted, count }
 }
 
 // Trying the `expected` number first saves hashing nearly all of a template's copy.
-fn Dictionary.number(edit self, sequence: Str, expected: Size) -> Size {
+fn Dictionary.number(self, sequence: Str, expected: Size) -> Int? {
   if expected < @sequences.size and @sequences.key_at(expected) == sequence { return expected }
-  if @sequences.add(sequence) { return @sequences.size - 1 }
-  @sequences.position(sequence) else panic("the sequence is in the set")
+  @sequences.position(sequence)
 }
 
 fn union(runs: [Run]) -> List<Run> {
@@ -73,5 +89,5 @@ pub fn Profile.similarity(self, other: Profile) -> Similarity {
 
 // Two texts can share every sequence and still differ, in their order or in what they repeat.
 pub fn Profile.has_same_words(self, other: Profile) -> Bool {
-  @in_text_order == other.in_text_order
+  @count == other.count and @in_text_order == other.in_text_order
 }

@@ -70,13 +70,17 @@ fn make_plan(index: Store, ids: [Id]) -> Plan {
   Plan { buckets, families: families.values(), positions }
 }
 
+// Only the targets' sequences are kept, so the dictionary grows with the batch and not the index.
 fn profile_members(index: Store, family: Family) -> List<Profile> {
   var dictionary = Dictionary.new(), members = List<Profile>()
+  for chunk in family.targets.chunks(texts_at_once) {
+    texts = chunk.map(target => index.text(target.id))
+    for words in parallel.map(texts, text => Words.of(text)) { dictionary.add(words.sequences()) }
+  }
+
   for chunk in family.members.chunks(texts_at_once) {
     texts = chunk.map(id => index.text(id))
-    for words in parallel.map(texts, text => Words.of(text)) {
-      members.push(dictionary.profile(words.sequences()))
-    }
+    members.append(parallel.map(texts, text => dictionary.profile(Words.of(text).sequences())))
   }
 
   members
