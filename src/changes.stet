@@ -59,7 +59,7 @@ pub fn between(theirs: [Str], ours: [Str]) -> List<Change> {
 }
 
 // Returns how many words the two start with in common.
-pub fn common_length(theirs: [Str], ours: [Str]) -> Size {
+fn common_length(theirs: [Str], ours: [Str]) -> Size {
   claim result <= theirs.size, result <= ours.size, theirs[..result] == ours[..result]
   claim result == theirs.size or result == ours.size or theirs[result] != ours[result]
 

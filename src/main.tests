@@ -280,3 +280,25 @@ test "whatever fails, compacting loses nothing" with scenarios {
     check_all_or_nothing("ix compact", reads: ["ix list", "ix report jan feb"])
   })
 }
+
+test "a clause that was only moved isn't shown again" with scenarios {
+  with_index(() => {
+    write_file("moved/before", "1. {prose("a", 2)}2. {prose("b", 8)}")
+    write_file("moved/after", "1. {prose("b", 8)}2. {prose("a", 2)}")
+    run_all(["import moved moved", "review moved/before"])
+    expect output("report moved/after") == """
+      moved/after
+        reviewed match: moved/before (0.8846, 92 of 104 sequences)
+        @ line 1 (line 1 of the match)
+            1.
+          < 20 words moved to line 9: a0 a1 a2 a3 a4 …
+          - 2.
+            b0 b1 b2 b3 b4
+        @ line 9 (line 10 of the match)
+            b75 b76 b77 b78 b79
+          + 2.
+          > 20 words moved from line 1: a0 a1 a2 a3 a4 …
+
+      """
+  })
+}

@@ -31,8 +31,28 @@ fn describe(other: Resemblance) -> Text {
 fn add_passage(edit out: Text, passage: Passage) {
   add_line(edit out, "  @ line {passage.line} (line {passage.match_line} of the match)")
   add_marked(edit out, ' ', passage.before)
-  add_marked(edit out, '-', passage.removed)
-  add_marked(edit out, '+', passage.added)
+  for part in passage.removed {
+    match part {
+      :words(wording) => add_marked(edit out, '-', wording.text)
+      :moved(run) => add_marked(
+        edit out,
+        '<',
+        "{run.count} words moved to line {run.other_line}: {run.opening} …",
+      )
+    }
+  }
+
+  for part in passage.added {
+    match part {
+      :words(wording) => add_marked(edit out, '+', wording.text)
+      :moved(run) => add_marked(
+        edit out,
+        '>',
+        "{run.count} words moved from line {run.other_line}: {run.opening} …",
+      )
+    }
+  }
+
   add_marked(edit out, ' ', passage.after)
 }
 
