@@ -1,5 +1,6 @@
 // Works out what to tell a reviewer about each document.
 import cores
+import json { Json }
 import ./catalog { Id }
 import ./choice { Candidate, Choice }
 import ./passages { Passage }
@@ -23,6 +24,8 @@ pub data Finding {
   passages: List<Passage>?,  // Where it differs from the reviewed match, if it has one.
   closer_unreviewed: Resemblance?,
 }
+
+pub Finding is Json { writes_null = true }
 
 // Returns a finding for each of `ids`, none of which may be withdrawn.
 pub fn find(index: Store, ids: [Id], threshold: Threshold) -> List<Finding> {

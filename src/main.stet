@@ -28,6 +28,7 @@ type Command =
 
 data Report {
   threshold: Threshold = 0.7,  // the least similarity that a match may have
+  json: Bool,                  // print a line of JSON for each document
 }
 
 data Review {
@@ -89,7 +90,9 @@ fn import_batch(index: Path, batch: Str, folder: Path, options: Report) -> Text 
 }
 
 fn report_on(opened: Store, ids: [Id], options: Report) -> Text {
-  findings.find(opened, ids, options.threshold).map(finding => report.as_text(finding)).join("")
+  findings.find(opened, ids, options.threshold)
+    .map(finding => if options.json { report.as_json(finding) } else { report.as_text(finding) })
+    .join("")
 }
 
 fn review(index: Path, names: [Text], is_reviewed: Bool) -> Text {

@@ -302,3 +302,17 @@ test "a clause that was only moved isn't shown again" with scenarios {
       """
   })
 }
+
+test "a report can be JSON lines" with scenarios {
+  with_index(() => {
+    run_all(["import jan jan", "review jan"])
+    expect output("import feb feb --json").lines() == [
+      `{"name":"feb/lease","words":100,"reviewed_match":{"name":"jan/lease","similarity":0.9009,`
+        + `"shared_sequences":91,"total_sequences":101,"is_identical":false},`
+        + `"passages":[{"line":6,"match_line":6,"before":"a50 a51 a52 a53 a54",`
+        + `"removed":[{"type":"words","text":"a55"}],"added":[{"type":"words","text":"changed"}],`
+        + `"after":"a56 a57 a58 a59 a60"}],"closer_unreviewed":null}`,
+      `{"name":"feb/memo","words":10,"reviewed_match":null,"passages":null,"closer_unreviewed":null}`,
+    ]
+  })
+}

@@ -1,4 +1,5 @@
 // The passages that a reviewer has to read, given a match that has been read already.
+import json { Json }
 import ./changes { Span }
 import ./moves
 import ./words { Words }
@@ -19,6 +20,8 @@ pub data Wording { text: Text }
 
 // Words that the other document has too, starting on its line `other_line`.
 pub data Moved { count: Size, other_line: Size, opening: Text }
+
+pub Part is Json { tag = :member("type") }
 
 pub fn between(theirs: Words, ours: Words) -> List<Passage> {
   their_list = theirs.list()

@@ -1,7 +1,10 @@
-// Writes findings for people to read.
+// Writes findings, for people or for other programs.
+import json
 import printf
 import ./findings { Finding, Resemblance }
 import ./passages { Passage }
+
+pub fn as_json(finding: Finding) -> Text { json.encode(finding) + "\n" }
 
 pub fn as_text(finding: Finding) -> Text {
   var out = ""
