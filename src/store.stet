@@ -103,6 +103,12 @@ pub fn Store.documents_by_key(self, keys: [Int]) -> List<List<Id>> {
 // Adds the files in `source` as a batch. Returns false if it's there already, so that an import can
 // be run again after a kill.
 pub fn Store.import_batch(edit self, name: Str, source: Path) -> Bool {
+  // The batch is committed by one save, and only once its whole segment has been sealed.
+  claim save_catalog.calls.size <= 1
+  claim before save_catalog(_, _) { segment.seal returned _ }
+  claim if succeeds and result { save_catalog returned _ }
+  claim never uses files except [files.read, segment.seal, save_catalog]
+
   if @catalog.batches.get(name) is some(digest) {
     if batch.each_document(source, _ => {}) == digest { return false }
     fail error.other("there's already a batch named {name}, with other contents")
@@ -139,6 +145,11 @@ pub fn Store.withdraw(edit self, ids: [Id]) {
 
 // Rewrites the index as one segment, which leaves out the withdrawn documents' texts and keys.
 pub fn Store.compact(edit self) {
+  // The old segments stay until the new one has been sealed and committed.
+  claim before save_catalog(_, _) { segment.seal returned _ }
+  claim before Store.remove_garbage(_) { save_catalog returned _ }
+  claim never uses files except [files.read, segment.seal, save_catalog, Store.remove_garbage]
+
   if @catalog.is_compact() { return }
 
   remaining = List<Id>
