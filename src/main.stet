@@ -141,7 +141,8 @@ fn show_document(opened: Store, name: Str) -> Text {
   id: Id = opened.catalog.documents.find_where(document => document.name == name)
     else fail error.other("no document is named {name}")
   if opened.catalog.status(id) == :withdrawn { fail error.other("{name} has been withdrawn") }
-  opened.text(id)
+  text = opened.text(id)
+  if Terminal.is_terminal(:output) { report.for_terminal(text) } else { text }
 }
 
 fn log_count(action: Str, count: Int) {

@@ -229,6 +229,9 @@ test "a document can't send codes to the terminal" with scenarios {
     write_file("feb/lease", prose("a", 10) + "\u{1b}[8m hidden\nwords")
     run_all(["import jan jan", "review jan"])
     expect output("import feb feb").contains("    + \u{fffd}[8m hidden\n    + words\n")
+    expect run_command("ix show feb/lease", has_terminal: true).stdout
+      .contains("\u{fffd}[8m hidden")
+    expect output("show feb/lease").ends_with("\u{1b}[8m hidden\nwords")
   })
 }
 
@@ -314,5 +317,19 @@ test "a report can be JSON lines" with scenarios {
         + `"after":"a56 a57 a58 a59 a60"}],"closer_unreviewed":null}`,
       `{"name":"feb/memo","words":10,"reviewed_match":null,"passages":null,"closer_unreviewed":null}`,
     ]
+  })
+}
+
+test "an empty document gets a warning, even if it has a match" with scenarios {
+  with_index(() => {
+    write_file("scans/a", "")
+    write_file("scans/b", "\u{c}\n")
+    run_all(["import scans scans", "review scans/a"])
+    expect output("report scans/b") == """
+      scans/b
+        warning: it has no text, so read its original
+        reviewed match: scans/a (1.0000, 1 of 1 sequences, identical)
+
+      """
   })
 }

@@ -9,6 +9,12 @@ pub fn as_json(finding: Finding) -> Text { json.encode(finding) + "\n" }
 pub fn as_text(finding: Finding) -> Text {
   var out = ""
   add_line(edit out, finding.name)
+
+  // Scans that gave no text are all identical, and mustn't pass for one that has been read.
+  if finding.words == 0 {
+    add_line(edit out, "  warning: it has no text, so read its original")
+  }
+
   if finding.reviewed_match is some(reviewed) {
     add_line(edit out, "  reviewed match: {describe(reviewed)}")
   } else {
@@ -23,6 +29,13 @@ pub fn as_text(finding: Finding) -> Text {
     for passage in differing { add_passage(edit out, passage) }
   }
 
+  out
+}
+
+// Makes a whole document safe to show, and keeps its lines and indents.
+pub fn for_terminal(text: Str) -> Text {
+  var out = ""
+  for line in text.lines() { add_line(edit out, line.replace("\t", "    ")) }
   out
 }
 
