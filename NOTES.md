@@ -18,3 +18,30 @@
    reviewed.
 6. The match that I'm given is the closest of the reviewed candidates.
 7. If the index's files are damaged, I get an error and not a wrong answer.
+
+## Other rules
+- A word is whatever stands between white space, so a language without spaces is compared by whole
+  phrases. A text of under five words is one sequence.
+- "Identical" means the same words in the same order. A similarity of 1 doesn't imply it.
+- Of equally close candidates, an identical one wins, and then the earliest. A batch's documents are
+  in the order of their paths.
+- Any reviewed document can be the match, even a later one or one from the same batch.
+- An earlier unreviewed document is named if it's closer than the match, or if there's no match. It
+  never hides any words.
+- A threshold is above 0 and at most 1, with up to four decimal places. Similarities are rounded down
+  to four places when they're shown.
+- Changes that are under five words apart are shown as one. A moved passage is abridged if it has at
+  least 12 words.
+- A document with no words gets a warning, since it may be a scan that gave no text.
+- An import passes over files and folders whose names start with a dot, and drops a byte-order mark.
+  It refuses the whole batch if that has no files, or has a link, a pipe or a file that isn't UTF-8.
+- A batch's name can't have a slash, and is used once. Importing the same contents under it again
+  only repeats the report, and other contents are refused.
+- An import is committed before its report is made. So if it fails after it says "imported", the
+  batch is in the index.
+- A name that stands for nothing refuses the whole command. `review` and `report` pass over a batch's
+  withdrawn documents, and refuse a name that stands for no others.
+- A withdrawn text stays on disk until `compact`, and its name stays in the list for good.
+- A damaged text fails each command that needs it, until its document is withdrawn.
+- A command that changes the index waits for the others, and they wait for it.
+- Control characters are shown as U+FFFD, except in JSON, and by `show` to a file or a pipe.

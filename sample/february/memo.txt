@@ -1,0 +1,1 @@
+The lease on the warehouse ends in June.
