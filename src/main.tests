@@ -144,6 +144,7 @@ test "two commands at once act as if one ran after the other" (
   first: Concurrent,
   second: Concurrent,
 ) with scenarios {
+  set_time_limit(120s)
   with_index(() => {
     run_all(["import jan jan", "withdraw jan/sub"])
     check_concurrent(first.arguments, second.arguments, reads: ["ix list"])
