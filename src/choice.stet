@@ -16,6 +16,8 @@ pub fn choose(
   candidates: [Candidate],
   threshold: Threshold,
 ) -> Choice {
+  require every other in candidates { other.id < contents.documents.size }
+
   // The match is another document, which has been reviewed and hasn't been withdrawn.
   claim if result.reviewed is some(chosen) {
     candidates.has(chosen)
@@ -33,13 +35,30 @@ pub fn choose(
       and chosen.similarity.meets(threshold)
   }
 
-  // If any reviewed candidate is close enough, there's a match, and none is closer.
+  // If any reviewed candidate is close enough, there's a match. None is closer, and none that's as
+  // close is earlier.
   claim every other in candidates {
     if other.id != document
         and contents.status(other.id) == :reviewed
         and other.similarity.meets(threshold) {
-      result.reviewed is some(chosen) and is_as_close(chosen, other)
+      result.reviewed is some(chosen) and wins_over(chosen, other)
     }
+  }
+
+  // An earlier unreviewed candidate goes unnamed only if the match is as close, or if the one
+  // that's named wins over it.
+  claim every other in candidates {
+    if other.id < document
+        and contents.status(other.id) == :unreviewed
+        and other.similarity.meets(threshold) {
+      (result.reviewed is some(chosen) and is_as_close(chosen, other))
+        or (result.unreviewed is some(earlier) and wins_over(earlier, other))
+    }
+  }
+
+  // One is named only if it's closer than the match.
+  claim if result.reviewed is some(chosen) and result.unreviewed is some(earlier) {
+    not is_as_close(chosen, earlier)
   }
 
   // An earlier copy of the same text never goes unmentioned, whether or not it has been reviewed.
@@ -54,7 +73,15 @@ pub fn choose(
   }
 
   var reviewed: Candidate? = none, unreviewed: Candidate? = none
-  for candidate in candidates {
+  for at, candidate in candidates {
+    invariant every other in candidates[..at] {
+      if other.id < document
+          and contents.status(other.id) == :unreviewed
+          and other.similarity.meets(threshold) {
+        unreviewed is some(earlier) and wins_over(earlier, other)
+      }
+    }
+
     if candidate.id == document or not candidate.similarity.meets(threshold) { continue }
     match contents.status(candidate.id) {
       :reviewed => reviewed = better(reviewed, candidate)
@@ -64,6 +91,12 @@ pub fn choose(
   }
 
   if reviewed is some(best) and unreviewed is some(other) and not other.is_closer(best) {
+    prove every third in candidates {
+      if is_as_close(other, third) { is_as_close(best, third) }
+    } by {
+      closeness_is_transitive(best, other, third)
+    }
+
     unreviewed = none
   }
 
@@ -77,8 +110,22 @@ spec fn is_as_close(chosen: Candidate, other: Candidate) -> Bool {
         >= other.similarity.shared * chosen.similarity.total)
 }
 
+proof fn closeness_is_transitive(a: Candidate, b: Candidate, c: Candidate) {
+  claim if is_as_close(a, b) and is_as_close(b, c) { is_as_close(a, c) }
+}
+
 // Of two that are equally close, the earlier document wins.
+spec fn wins_over(chosen: Candidate, other: Candidate) -> Bool {
+  is_as_close(chosen, other) and if is_as_close(other, chosen) { chosen.id <= other.id }
+}
+
 fn better(best: Candidate?, other: Candidate) -> Candidate {
+  claim result == other or result == best
+  claim wins_over(result, other)
+  claim every third: Candidate {
+    if best is some(earlier) and wins_over(earlier, third) { wins_over(result, third) }
+  }
+
   held = best else return other
   if other.is_closer(held) or (other.id < held.id and not held.is_closer(other)) {
     other

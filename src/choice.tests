@@ -31,6 +31,10 @@ expect chosen([(:reviewed, 70), (:reviewed, 90), (:reviewed, 90)]) == (1, none)
 expect chosen([(:reviewed, 100), (:reviewed, 101)]) == (1, none)
 expect chosen([(:reviewed, 80), (:unreviewed, 80)]) == (0, none)
 expect chosen([(:reviewed, 80), (:unreviewed, 81)]) == (0, 1)
+expect chosen([(:reviewed, 100), (:reviewed, 101), (:reviewed, 101)]) == (1, none)
+expect chosen([(:unreviewed, 80), (:unreviewed, 90), (:unreviewed, 90)]) == (none, 1)
+expect chosen([(:reviewed, 100), (:unreviewed, 101)]) == (0, 1)
+expect chosen([(:unreviewed, 101), (:reviewed, 101)]) == (1, none)
 
 test "a later document counts only once it's reviewed, and the document itself never does" {
   earlier: List<(Status, Int)> = [(:reviewed, 0), (:reviewed, 0), (:reviewed, 0), (:reviewed, 101)]

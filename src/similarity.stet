@@ -29,4 +29,8 @@ pub fn Similarity.is_above(self, other: Similarity) -> Bool {
 }
 
 // Rounds down, so that 1.0000 is only shown when every sequence is shared.
-pub fn Similarity.fraction(self) -> Fraction { Fraction.units(@shared * 10_000 / @total) }
+pub fn Similarity.fraction(self) -> Fraction {
+  claim result.units * @total <= @shared * 10_000 < (result.units + 1) * @total
+
+  Fraction.units(@shared * 10_000 / @total)
+}
