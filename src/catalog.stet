@@ -36,6 +36,32 @@ pub type Catalog {
 
 Catalog is Bytes { is_saved = true }
 
+// The same documents, with the same names and texts, of which just `ids` have a new mark.
+pub spec fn only_marks(
+  before: [Document],
+  after: [Document],
+  ids: [Id],
+  is_reviewed: Bool,
+) -> Bool {
+  after.size == before.size and every id in 0..before.size {
+    after[id] == if ids.has(id) { Document { ..before[id], is_reviewed } } else { before[id] }
+  }
+}
+
+// The same documents, of which just `ids` have lost their texts.
+pub spec fn only_withdraws(before: [Document], after: [Document], ids: [Id]) -> Bool {
+  after.size == before.size and every id in 0..before.size {
+    after[id] == if ids.has(id) { Document { ..before[id], place: none } } else { before[id] }
+  }
+}
+
+// The same documents, followed by any number of unreviewed ones.
+pub spec fn only_adds_unreviewed(before: [Document], after: [Document]) -> Bool {
+  before.is_prefix_of(after) and every id in before.size..after.size {
+    not after[id].is_reviewed and after[id].place is not none
+  }
+}
+
 // No document is lost or renamed, and a withdrawal is final.
 spec fn keeps_history(before: [Document], after: [Document]) -> Bool {
   before.size <= after.size and every id in 0..before.size {
@@ -64,14 +90,19 @@ pub fn Catalog.add_batch(
   @documents.append(documents)
 }
 
-pub fn Catalog.set_reviewed(edit self, id: Id, is_reviewed: Bool) {
-  @documents[id].is_reviewed = is_reviewed
+pub fn Catalog.set_reviewed(edit self, ids: [Id], is_reviewed: Bool) {
+  claim only_marks(old @documents, @documents, ids, is_reviewed)
+  claim @segments == old @segments
+
+  for id in ids { @documents[id].is_reviewed = is_reviewed }
 }
 
-pub fn Catalog.withdraw(edit self, id: Id) {
-  claim @documents[id].status() == :withdrawn
+pub fn Catalog.withdraw(edit self, ids: [Id]) {
+  claim only_withdraws(old @documents, @documents, ids)
+  claim every id in ids { @documents[id].status() == :withdrawn }
+  claim @segments == old @segments
 
-  @documents[id].place = none
+  for id in ids { @documents[id].place = none }
 }
 
 // Whether compacting would gain nothing.
@@ -97,9 +128,18 @@ pub fn Catalog.replace_segments(edit self, extents: Map<Id, Extent>, directory: 
   @next_segment += 1
 }
 
-// Returns the documents that a name stands for. It may be a document's, or that of a batch or a
-// folder in one.
+// A name may be a document's, or that of a batch or a folder in one, with or without its slash.
+pub spec fn stands_for(name: Str, document: Str) -> Bool {
+  document == name
+    or (document.starts_with(name) and (name.ends_with("/") or document.get(name.size) == '/'))
+}
+
+// Returns the documents that a name stands for.
 pub fn Catalog.named(self, name: Str) -> List<Id> {
+  claim every id: Id {
+    result.has(id) == (id < @documents.size and stands_for(name, @documents[id].name))
+  }
+
   folder = "{name.trim_suffix("/")}/"
   var ids = List<Id>()
   for id, document in @documents {

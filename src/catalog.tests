@@ -21,9 +21,9 @@ test "a name stands for a document, a folder or a batch, and not for what starts
 
 test "reviewing a withdrawn document doesn't bring it back" {
   var catalog = sample()
-  catalog.set_reviewed(0, true)
-  catalog.withdraw(1)
-  catalog.set_reviewed(1, true)
+  catalog.set_reviewed([0], true)
+  catalog.withdraw([1])
+  catalog.set_reviewed([1], true)
   expect catalog.documents[..3].map(document => document.status())
     == [:reviewed, :withdrawn, :unreviewed]
 }

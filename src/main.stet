@@ -3,11 +3,12 @@ import cli
 import error
 import io
 import printf
-import ./catalog { Catalog, Id }
+import ./catalog { Catalog, Document, Id, Status }
 import ./findings
 import ./report
 import ./similarity { Threshold }
 import ./store { Store }
+import ./segment
 
 // Finds the reviewed document that each new one resembles, and shows the passages that differ.
 data Options {
@@ -52,8 +53,56 @@ fn main() -> u8 {
   0
 }
 
+spec fn is_named(names: [Text], document: Document) -> Bool {
+  any name in names { catalog.stands_for(name, document.name) }
+}
+
+// The status that a command leaves a document with.
+spec fn status_after(command: Command, document: Document) -> Status {
+  match command {
+    :review(names, options)
+      if is_named(names, document) and document.status() != :withdrawn => if options.undo {
+        :unreviewed
+      } else {
+        :reviewed
+      }
+    :withdraw(names) if is_named(names, document) => :withdrawn
+    else => document.status()
+  }
+}
+
+spec fn is_outcome(command: Command, before: [Document], after: [Document]) -> Bool {
+  (if command is :add(_, _, _) { before.size <= after.size } else { before.size == after.size })
+    and every id in 0..after.size {
+      after[id].status()
+        == if id < before.size { status_after(command, before[id]) } else { :unreviewed }
+    }
+}
+
 // Returns what to print.
 fn run(index: Path, command: Command) -> Text {
+  // Only review and withdraw change a status, and just that of the documents that they name. Only
+  // an import adds documents, and those start unreviewed.
+  claim before store.save_catalog(_, saved) {
+    if command is :init {
+      saved.documents.is_empty()
+    } else {
+      last store.load_catalog returned loaded
+        and is_outcome(command, loaded.documents, saved.documents)
+    }
+  }
+
+  claim if succeeds and command is :review(_, _) | :withdraw(_) { store.save_catalog returned _ }
+  claim never uses files except [
+    files.read,
+    io.lock,
+    io.make_folders,
+    io.sync,
+    segment.seal,
+    store.save_catalog,
+    Store.remove_garbage,
+  ]
+
   match command {
     :init => {
       store.create(index)
@@ -114,8 +163,18 @@ fn withdraw(index: Path, names: [Text]) -> Text {
 // Returns the documents that the names stand for, each once and in order. Every name has to stand
 // for at least one.
 fn select(contents: Catalog, names: [Text], allows_withdrawn: Bool) -> List<Id> {
+  claim every id: Id {
+    if succeeds {
+      result.has(id) == is_selected(contents, names, allows_withdrawn, id)
+    }
+  }
+
   var selected = Set<Id>()
-  for name in names {
+  for at, name in names {
+    invariant every id: Id {
+      selected.has(id) == is_selected(contents, names[..at], allows_withdrawn, id)
+    }
+
     var ids = contents.named(name)
     if ids.is_empty() { fail error.other("no document or batch is named {name}") }
     if not allows_withdrawn { ids.retain(id => contents.status(id) != :withdrawn) }
@@ -124,6 +183,12 @@ fn select(contents: Catalog, names: [Text], allows_withdrawn: Bool) -> List<Id> 
   }
 
   selected.keys().sorted()
+}
+
+spec fn is_selected(contents: Catalog, names: [Text], allows_withdrawn: Bool, id: Id) -> Bool {
+  contents.documents.get(id) is some(document)
+    and is_named(names, document)
+    and (allows_withdrawn or document.status() != :withdrawn)
 }
 
 fn list_documents(opened: Store) -> Text {

@@ -106,6 +106,21 @@ test "documents are marked by name or by batch" with scenarios {
   })
 }
 
+test "a mark doesn't reach a copy, a longer name or a later import" with scenarios {
+  (command, status) = each(("review", "reviewed  "), ("withdraw", "withdrawn "))
+  with_index(() => {
+    run_all(["import jan jan", "import january jan", "{command} jan", "import again jan"])
+    expect output("list").lines() == [
+      "{status} jan/lease",
+      "{status} jan/sub/loan",
+      "unreviewed january/lease",
+      "unreviewed january/sub/loan",
+      "unreviewed again/lease",
+      "unreviewed again/sub/loan",
+    ]
+  })
+}
+
 test "one wrong name changes nothing" with scenarios {
   with_index(() => {
     run_all(["import jan jan"])

@@ -109,6 +109,11 @@ pub fn Store.import_batch(edit self, name: Str, source: Path) -> Bool {
   claim if succeeds and result { save_catalog returned _ }
   claim never uses files except [files.read, segment.seal, save_catalog]
 
+  // Its documents start unreviewed, and the earlier ones are left as they were.
+  claim before save_catalog(_, saved) {
+    catalog.only_adds_unreviewed(old @catalog.documents, saved.documents)
+  }
+
   if @catalog.batches.get(name) is some(digest) {
     if batch.each_document(source, _ => {}) == digest { return false }
     fail error.other("there's already a batch named {name}, with other contents")
@@ -134,12 +139,24 @@ pub fn Store.import_batch(edit self, name: Str, source: Path) -> Bool {
 }
 
 pub fn Store.set_reviewed(edit self, ids: [Id], is_reviewed: Bool) {
-  for id in ids { @catalog.set_reviewed(id, is_reviewed) }
+  claim before save_catalog(_, saved) {
+    catalog.only_marks(old @catalog.documents, saved.documents, ids, is_reviewed)
+  }
+
+  claim if succeeds { save_catalog returned _ }
+
+  @catalog.set_reviewed(ids, is_reviewed)
   save_catalog(@folder, @catalog)
 }
 
 pub fn Store.withdraw(edit self, ids: [Id]) {
-  for id in ids { @catalog.withdraw(id) }
+  claim before save_catalog(_, saved) {
+    catalog.only_withdraws(old @catalog.documents, saved.documents, ids)
+  }
+
+  claim if succeeds { save_catalog returned _ }
+
+  @catalog.withdraw(ids)
   save_catalog(@folder, @catalog)
 }
 
