@@ -1,19 +1,59 @@
 // Splits a document into words, and into the overlapping word sequences that are compared.
+part proofs/words
 
 pub const sequence_words = 5
 
 // A document's words. Only white space is ignored, so case and punctuation count.
 pub type Words {
-  joined: Text,        // The words, with one space between each two, so that any run is a slice.
+  joined: Text,  // The words, with one space between each two, so that any run is a slice.
   starts: List<Size>,  // Where each word starts in `joined`.
-  lines: List<Size>,   // The line of the document that each word is on, counting from 1.
+  lines: List<Size>,  // The line of the document that each word is on, counting from 1.
+  pub readonly each: ProofOnly<List<List<u8>>>,  // The words as a plain list, for claims to use.
+}
+  claim @starts.size == @each.size and @lines.size == @each.size
+  claim @joined == @each.join(" ")
+  claim every at in 0..@each.size { @starts.get(at) == start_of(@each, at) }
+  claim every word in @each { is_word(word) }
+
+pub spec fn is_word(word: [u8]) -> Bool {
+  not word.is_empty() and not word.has(' ') and not word.has('\n')
+}
+
+spec fn start_of(words: [[u8]], at: Int) -> Int {
+  require 0 <= at <= words.size
+
+  if at == 0 { 0 } else { words[..at].join(" ").size + 1 }
+}
+
+spec fn is_space(code: Int) -> Bool {
+  u32.of(code) is some(number) and Char.of(number) is some(c) and c.is_space()
+}
+
+spec fn split_at_spaces(characters: [Int]) -> [[Int]] {
+  characters.split_where(is_space).filter(word => not word.is_empty())
 }
 
 pub fn Words.of(text: Str) -> Words {
-  var words = Words { joined: "", starts: [], lines: [] }
+  // The words are all that stands between white space, in order.
+  claim result.each.map(utf8_chars) == split_at_spaces(utf8_chars(text))
+
+  var words = Words { joined: "", starts: [], lines: [], each: proof_only([]) }
   var line = 1, start = 0, at = 0
   for c in text.chars {
+    invariant 0 <= start <= at <= text.size, text.is_boundary(start), text.is_boundary(at)
+    invariant _rest == text.bytes[at..]
+    invariant start == at or is_word(text.bytes[start..at])
+    invariant not utf8_chars(text.bytes[start..at]).any(is_space)
+    invariant words.each.map(utf8_chars) + split_at_spaces(utf8_chars(text.bytes[start..]))
+      == split_at_spaces(utf8_chars(text))
+
+    proof next_character(text, start, at, c)
     if c.is_space() {
+      proof first_word(
+        utf8_chars(text.bytes[start..at]),
+        Int(c),
+        utf8_chars(text.bytes[at + c.utf8_size()..]),
+      )
       if start < at { words.push(text[start..at], line) }
       if c == '\n' { line += 1 }
       start = at + c.utf8_size()
@@ -22,15 +62,20 @@ pub fn Words.of(text: Str) -> Words {
     at += c.utf8_size()
   }
 
+  proof only_word(utf8_chars(text.bytes[start..]))
   if start < at { words.push(text[start..], line) }
   words
 }
 
 fn Words.push(edit self, word: Str, line: Size) {
+  proved require is_word(word)
+  claim @each == old @each + [word.bytes]
+
   if not @starts.is_empty() { @joined.push(' ') }
   @starts.push(@joined.size)
   @lines.push(line)
   @joined.add(word)
+  @each = proof_only(@each + [word.bytes])
 }
 
 pub fn Words.count(self) -> Size { @starts.size }
@@ -38,8 +83,10 @@ pub fn Words.count(self) -> Size { @starts.size }
 // Returns the words from `first` up to `end`, with spaces between them.
 pub fn Words.run(self, first: Size, end: Size) -> Str {
   require first <= end <= @count()
+  claim result == @each[first..end].join(" ")
 
   if first == end { return "" }
+  proof run_is_slice(@each, first, end)
   @joined[@starts[first]..if end == @count() { @joined.size } else { @starts[end] - 1 }]
 }
 
@@ -57,7 +104,11 @@ pub fn Words.excerpt(self, first: Size, end: Size) -> Text {
   excerpt
 }
 
-pub fn Words.list(self) -> List<Str> { List.filled_by(@count(), at => @run(at, at + 1)) }
+pub fn Words.list(self) -> List<Str> {
+  claim result == @each
+
+  List.filled_by(@count(), at => @run(at, at + 1))
+}
 
 // Returns the line of the word at `at`. Past the last word, that's the last word's line.
 pub fn Words.line(self, at: Size) -> Size { @lines.get(at) else @lines.last() else 1 }
@@ -65,7 +116,10 @@ pub fn Words.line(self, at: Size) -> Size { @lines.get(at) else @lines.last() el
 // Returns each run of `sequence_words` words, in order. A shorter text, even an empty one, is a
 // single sequence, so that it can still be found.
 pub fn Words.sequences(self) -> List<Str> {
-  claim result.size > 0
+  claim result.size == max(@each.size - 4, 1)
+  claim every first, sequence in result {
+    sequence == @each[first..min(first + 5, @each.size)].join(" ")
+  }
 
   width = min(sequence_words, @count())
   List.filled_by(@count() - width + 1, first => @run(first, first + width))

@@ -1,0 +1,62 @@
+part of words
+
+// The next character of a text is `c`.
+proof fn next_character(text: Str, start: Int, at: Int, c: Char) {
+  require 0 <= start <= at < text.size, text.is_boundary(start), text.is_boundary(at)
+  require utf8_whole(text.bytes, at), utf8_point(text.bytes, at) == Int(c)
+
+  spec next = at + c.utf8_size()
+  claim next <= text.size and text.is_boundary(next)
+  claim utf8_chars(text.bytes[start..next]) == utf8_chars(text.bytes[start..at]) + [Int(c)]
+  claim utf8_chars(text.bytes[start..])
+    == utf8_chars(text.bytes[start..at]) + [Int(c)] + utf8_chars(text.bytes[next..])
+  claim c.is_space() or every i in at..next { text.bytes[i] != ' ' and text.bytes[i] != '\n' }
+
+  bytes = text.bytes
+  prove utf8_width(bytes[at]) == c.utf8_size()
+  utf8_chars_cut(bytes, at)
+  utf8_rest(bytes[at..])
+  prove next <= text.size and text.is_boundary(next)
+  utf8_part(bytes, start, at)
+  utf8_part(bytes, start, next)
+  prove utf8_chars(bytes[at..next]) == [Int(c)]
+  prove bytes[start..next] == bytes[start..at] + bytes[at..next]
+  utf8_chars_join(bytes[start..at], bytes[at..next])
+  prove bytes[start..] == bytes[start..next] + bytes[next..]
+  utf8_chars_join(bytes[start..next], bytes[next..])
+}
+
+proof fn first_word(word: [Int], space: Int, rest: [Int]) {
+  require not word.any(is_space), is_space(space)
+  claim split_at_spaces(word + [space] + rest)
+    == if word.is_empty() { split_at_spaces(rest) } else { [word] + split_at_spaces(rest) }
+
+  whole = word + [space] + rest
+  prove whole[word.size] == space
+  prove whole.find_where(is_space) == word.size
+  prove whole[..word.size] == word and whole[word.size + 1..] == rest
+  prove whole.split_where(is_space) == [word] + rest.split_where(is_space)
+}
+
+proof fn only_word(word: [Int]) {
+  require not word.any(is_space)
+  claim split_at_spaces(word) == if word.is_empty() { [] } else { [word] }
+}
+
+proof fn join_in_two(words: [[u8]], at: Int) {
+  require 0 < at < words.size
+  claim words.join(" ") == words[..at].join(" ") + " " + words[at..].join(" ")
+
+  if at < words.size - 1 { join_in_two(words[..words.size - 1], at) }
+}
+
+// A run of words is a slice of all the words joined.
+proof fn run_is_slice(words: [[u8]], first: Int, end: Int) {
+  require 0 <= first < end <= words.size
+  claim start_of(words, first) <= words[..end].join(" ").size <= words.join(" ").size
+  claim words.join(" ")[start_of(words, first)..words[..end].join(" ").size]
+    == words[first..end].join(" ")
+
+  if end < words.size { join_in_two(words, end) }
+  if first > 0 { join_in_two(words[..end], first) }
+}
