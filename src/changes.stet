@@ -8,11 +8,13 @@ const min_gap_words = 5
 // The words from `first` up to `end`.
 pub data Span { first: Size, end: Size } where first <= end
 
+pub spec fn Span.has(self, first: Int, end: Int) -> Bool { @first <= first and end <= @end }
+
 // The words `removed` from the match stood where the words `added` to the document stand.
 pub data Change { removed: Span, added: Span }
 
 // The words between change `index` and the one before it, or the start, are the same in both.
-spec fn gap_is_same(theirs: [Str], ours: [Str], changes: [Change], index: Int) -> Bool {
+pub spec fn gap_is_same(theirs: [Str], ours: [Str], changes: [Change], index: Int) -> Bool {
   their_first = if index == 0 { 0 } else { changes[index - 1].removed.end }
   our_first = if index == 0 { 0 } else { changes[index - 1].added.end }
   their_end = if index == changes.size { theirs.size } else { changes[index].removed.first }
@@ -22,12 +24,26 @@ spec fn gap_is_same(theirs: [Str], ours: [Str], changes: [Change], index: Int) -
     and theirs[their_first..their_end] == ours[our_first..our_end]
 }
 
+// The changes are in order, and at least five words apart on both sides.
+pub spec fn are_apart(changes: [Change]) -> Bool {
+  every later in 0..changes.size {
+    every earlier in 0..later {
+      changes[earlier].removed.end + 5 <= changes[later].removed.first
+        and changes[earlier].added.end + 5 <= changes[later].added.first
+    }
+  }
+}
+
 // Returns the changes that turn `theirs` into `ours`, in order. The diff only suggests where shared
 // runs start, so a fault in it could lengthen a change but not hide one.
 pub fn between(theirs: [Str], ours: [Str]) -> List<Change> {
   // Outside the changes, the two have the same words in the same order.
   claim every index in 0..=result.size { gap_is_same(theirs, ours, result, index) }
   claim result.is_empty() == (theirs == ours)
+  claim are_apart(result)
+  claim every change in result {
+    change.removed.end <= theirs.size and change.added.end <= ours.size
+  }
 
   var changes = List<Change>()
   var their_at = common_length(theirs, ours), our_at = their_at

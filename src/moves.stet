@@ -7,9 +7,34 @@ const min_move_words = 12
 // The `length` words at `from` in the match are at `to` in the document.
 pub data Move { from: Size, to: Size, length: Size }
 
-// Each move lies within the words that one change removed, and those that one added. No two moves
-// overlap on either side.
+pub spec fn Move.is_inside(self, differences: [Change]) -> Bool {
+  (any change in differences { change.removed.has(@from, @from + @length) })
+    and (any change in differences { change.added.has(@to, @to + @length) })
+}
+
+// No word of either document is in two moves.
+pub spec fn never_overlap(moves: [Move]) -> Bool {
+  every j, later in moves {
+    every i in 0..j {
+      earlier = moves[i]
+      earlier.to + earlier.length <= later.to
+        and (earlier.from + earlier.length <= later.from
+          or later.from + later.length <= earlier.from)
+    }
+  }
+}
+
+spec fn is_removed(differences: [Change], at: Int) -> Bool {
+  any change in differences { change.removed.has(at, at + 1) }
+}
+
 pub fn find(theirs: [Str], ours: [Str], differences: [Change]) -> List<Move> {
+  proved require changes.are_apart(differences)
+
+  // Each move lies within the words that one change removed, and those that one added.
+  claim every move in result { move.length >= 12 and move.is_inside(differences) }
+  claim never_overlap(result)
+
   // Whatever is called moved is word for word the same.
   claim every move in result {
     move.from + move.length <= theirs.size
@@ -20,7 +45,15 @@ pub fn find(theirs: [Str], ours: [Str], differences: [Change]) -> List<Move> {
   // A word of the match is free if it was removed, and no move has taken it yet.
   var is_free = List.filled(theirs.size, false), openings = Map<Text, Size>()
   for change in differences {
+    invariant every at, free in is_free {
+      if free { is_removed(differences, at) }
+    }
+
     for from in change.removed.first..change.removed.end {
+      invariant every at, free in is_free {
+        if free { is_removed(differences, at) }
+      }
+
       is_free[from] = true
       if from + min_move_words <= change.removed.end {
         _ = openings.get_or_insert(opening(theirs, from), from)
@@ -29,9 +62,22 @@ pub fn find(theirs: [Str], ours: [Str], differences: [Change]) -> List<Move> {
   }
 
   var moves = List<Move>()
-  for change in differences {
+  for index, change in differences {
+    invariant are_free(is_free, differences, moves)
+    invariant every move in moves { move.length >= 12 and move.is_inside(differences) }
+    invariant never_overlap(moves)
+    invariant every move in moves {
+      index > 0 and move.to + move.length <= differences[index - 1].added.end
+    }
+
     var to = change.added.first
     while to + min_move_words <= change.added.end {
+      invariant change.added.first <= to <= change.added.end
+      invariant are_free(is_free, differences, moves)
+      invariant every move in moves { move.length >= 12 and move.is_inside(differences) }
+      invariant never_overlap(moves)
+      invariant every move in moves { move.to + move.length <= to }
+
       from = openings.get(opening(ours, to)) else {
         to += 1
         continue
@@ -43,6 +89,12 @@ pub fn find(theirs: [Str], ours: [Str], differences: [Change]) -> List<Move> {
         continue
       }
 
+      prove every at in from..from + length { is_free[at] }
+      prove every move in moves {
+        not (from <= max(from, move.from) < min(from + length, move.from + move.length))
+      }
+
+      proof removed_by_one_change(differences, from, from + length)
       moves.push(Move { from, to, length })
       is_free[from..from + length].fill(false)
       to += length
@@ -52,11 +104,33 @@ pub fn find(theirs: [Str], ours: [Str], differences: [Change]) -> List<Move> {
   moves
 }
 
+spec fn are_free(is_free: [Bool], differences: [Change], moves: [Move]) -> Bool {
+  every at, free in is_free {
+    if free {
+      is_removed(differences, at)
+        and every move in moves { not (move.from <= at < move.from + move.length) }
+    }
+  }
+}
+
+// Changes never touch, so a run of removed words can't reach from one into the next.
+proof fn removed_by_one_change(differences: [Change], first: Int, end: Int) {
+  require changes.are_apart(differences), first < end
+  require every at in first..end { is_removed(differences, at) }
+  decreases end - first
+  claim any change in differences { change.removed.has(first, end) }
+
+  prove is_removed(differences, end - 1)
+
+  if first < end - 1 { removed_by_one_change(differences, first, end - 1) }
+}
+
 fn opening(words: [Str], first: Size) -> Text { words[first..first + min_move_words].join(" ") }
 
 // Returns how many free words the two start with in common.
 fn free_length(theirs: [Str], ours: [Str], is_free: [Bool]) -> Size {
   claim result <= theirs.size, result <= ours.size, theirs[..result] == ours[..result]
+  claim result <= is_free.size, every at in 0..result { is_free[at] }
 
   var length = 0
   while length < min(theirs.size, ours.size)
