@@ -90,10 +90,19 @@ pub fn Words.run(self, first: Size, end: Size) -> Str {
   @joined[@starts[first]..if end == @count() { @joined.size } else { @starts[end] - 1 }]
 }
 
+// The words of an excerpt, in order.
+pub spec fn in_excerpt(text: [u8]) -> [[u8]] { text.parts('\n').flat_map(line => line.parts(' ')) }
+
 // Like `run`, but with a line break wherever the document has any.
 pub fn Words.excerpt(self, first: Size, end: Size) -> Text {
+  require first < end <= @count()
+  claim in_excerpt(result) == @each[first..end]
+
   var excerpt = ""
   for at in first..end {
+    invariant if at == first { excerpt == "" } else { in_excerpt(excerpt) == @each[first..at] }
+
+    proof one_more_word(excerpt, @each[at])
     if at > first {
       excerpt.push(if @lines[at] == @lines[at - 1] { ' ' } else { '\n' })
     }

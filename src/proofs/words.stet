@@ -60,3 +60,35 @@ proof fn run_is_slice(words: [[u8]], first: Int, end: Int) {
   if end < words.size { join_in_two(words, end) }
   if first > 0 { join_in_two(words[..end], first) }
 }
+
+proof fn one_more_word(text: [u8], word: [u8]) {
+  require is_word(word)
+  claim in_excerpt(word) == [word]
+  claim in_excerpt(text + "\n" + word) == in_excerpt(text) + [word]
+  claim in_excerpt(text + " " + word) == in_excerpt(text) + [word]
+
+  parts_one(word, '\n')
+  parts_one(word, ' ')
+  parts_join(text, '\n', word)
+  spaced_excerpts(text, word)
+}
+
+proof fn spaced_excerpts(text: [u8], word: [u8]) {
+  require is_word(word)
+  decreases text.size
+  claim in_excerpt(text + " " + word) == in_excerpt(text) + [word]
+
+  end = text.find_or_end('\n')
+  if end < text.size {
+    rest = text[end + 1..]
+    spaced_excerpts(rest, word)
+    prove text == text[..end] + "\n" + rest
+    prove text + " " + word == text[..end] + "\n" + (rest + " " + word)
+    parts_join(text[..end], '\n', rest)
+    parts_join(text[..end], '\n', rest + " " + word)
+  } else {
+    parts_one(text, '\n')
+    parts_one(text + " " + word, '\n')
+    parts_join(text, ' ', word)
+  }
+}
