@@ -14,7 +14,7 @@ pub spec fn Span.has(self, first: Int, end: Int) -> Bool { @first <= first and e
 pub data Change { removed: Span, added: Span }
 
 // The words between change `index` and the one before it, or the start, are the same in both.
-pub spec fn gap_is_same(theirs: [Str], ours: [Str], changes: [Change], index: Int) -> Bool {
+pub spec fn gap_is_same(theirs: [[u8]], ours: [[u8]], changes: [Change], index: Int) -> Bool {
   their_first = if index == 0 { 0 } else { changes[index - 1].removed.end }
   our_first = if index == 0 { 0 } else { changes[index - 1].added.end }
   their_end = if index == changes.size { theirs.size } else { changes[index].removed.first }

@@ -64,11 +64,41 @@ spec fn Passage.shows(self, change: Change, theirs: Words, ours: Words) -> Bool 
     and spell_out(@removed, theirs.each[change.removed.first..change.removed.end], ours)
 }
 
+// A run of words that both documents have.
+spec data SharedRun { from: Int, to: Int, length: Int }
+
+// A few words in common may be chance, unless they open or close both documents.
+spec fn SharedRun.may_hide(self, theirs: [[u8]], ours: [[u8]], at: Int) -> Bool {
+  0 <= @from
+    and @from + @length <= theirs.size
+    and 0 <= @to <= at < @to + @length <= ours.size
+    and theirs[@from..@from + @length] == ours[@to..@to + @length]
+    and (@length >= 5
+      or (@from == 0 and @to == 0)
+      or (@from + @length == theirs.size and @to + @length == ours.size))
+}
+
+// Someone who read `theirs` has read our word at `at`, among the same words.
+pub spec fn was_read(theirs: [[u8]], ours: [[u8]], at: Int) -> Bool {
+  any run: SharedRun { run.may_hide(theirs, ours, at) }
+}
+
+pub spec fn has_word(shown: [Part], word: [u8]) -> Bool {
+  any part in shown {
+    part is :words(wording) and words.in_excerpt(wording.text).has(word)
+  }
+}
+
 pub fn between(theirs: Words, ours: Words) -> List<Passage> {
   // Each change has its passage, which has all the words that it added and removed.
   spec all_changes = changes.between(theirs.list(), ours.list())
   claim result.size == all_changes.size
     and every at, change in all_changes { result[at].shows(change, theirs, ours) }
+
+  // No word is hidden from someone who hasn't read it.
+  claim every at, word in ours.each {
+    was_read(theirs.each, ours.each, at) or any passage in result { has_word(passage.added, word) }
+  }
 
   their_list = theirs.list()
   our_list = ours.list()
@@ -104,6 +134,16 @@ pub fn between(theirs: Words, ours: Words) -> List<Passage> {
       added: parts(ours, added, moved_here),
       after: ours.run(added.end, min(added.end + context_words, ours.count())),
     })
+  }
+
+  prove every index in 0..=differences.size {
+    changes.gap_is_same(theirs.each, ours.each, differences, index)
+  }
+
+  prove every at, word in ours.each {
+    was_read(theirs.each, ours.each, at) or any passage in shown { has_word(passage.added, word) }
+  } by {
+    read_or_in_passage(theirs, ours, differences, shown, differences.size, at)
   }
 
   shown
