@@ -251,6 +251,16 @@ test "a document can't send codes to the terminal" with scenarios {
   })
 }
 
+test "a changed word that starts with a byte-order mark is printed whole" with scenarios {
+  word = each("\u{feff}", "\u{feff}a55")
+  with_index(() => {
+    write_file("feb/lease", prose("a", 10).replace("a55", word))
+    run_all(["import jan jan", "import feb feb", "review jan feb"])
+    expect output("report feb/lease").contains("    - a55\n    + {word}\n")
+    expect output("report jan/lease").contains("    - {word}\n    + a55\n")
+  })
+}
+
 test "a damaged index gives an error or the right answer" (is_catalog: Bool, position: u16)
     with scenarios {
   with_index(() => {

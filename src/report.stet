@@ -73,7 +73,10 @@ fn add_passage(edit out: Text, passage: Passage) {
 }
 
 fn add_marked(edit out: Text, mark: Char, text: Str) {
-  for line in text.lines() { add_line(edit out, "    {mark} {line}") }
+  if text.is_empty() { return }
+
+  // `lines` would drop a byte-order mark, which may be a word or start one.
+  for line in text.split('\n') { add_line(edit out, "    {mark} {line}") }
 }
 
 // The other side wrote these documents, so they mustn't be able to hide words by a terminal's
