@@ -1,12 +1,74 @@
 // Writes findings, for people or for other programs.
+part proofs/report
+
 import json
 import printf
 import ./findings { Finding, Resemblance }
-import ./passages { Passage }
+import ./passages { Part, Passage }
+import ./words { Words }
 
-pub fn as_json(finding: Finding) -> Text { json.encode(finding) + "\n" }
+// Only the characters that are unsafe to print are replaced.
+spec fn is_safe_copy(safe: Str, line: Str) -> Bool {
+  safe.chars.remaining()
+    == line.chars.remaining().map(c => if c.is_unsafe_to_print() { '\u{fffd}' } else { c })
+}
+
+// The line is there whole, after its mark.
+spec fn prints_line(out: [u8], mark: [u8], line: [u8]) -> Bool {
+  any text: Text {
+    any safe: Text {
+      text == line and is_safe_copy(safe, text) and out.contains("    " + mark + " " + safe + "\n")
+    }
+  }
+}
+
+spec fn prints_text(out: [u8], mark: [u8], text: [u8]) -> Bool {
+  text.is_empty() or every line in text.parts('\n') { prints_line(out, mark, line) }
+}
+
+spec fn prints_parts(out: [u8], mark: [u8], parts: [Part]) -> Bool {
+  every part in parts {
+    if part is :words(wording) { prints_text(out, mark, wording.text) }
+  }
+}
+
+spec fn prints_passage(out: [u8], passage: Passage) -> Bool {
+  prints_parts(out, "-", passage.removed) and prints_parts(out, "+", passage.added)
+}
+
+// Each word of a document is printed on a line marked +, unless it was read in the match.
+pub proof fn no_word_is_hidden(finding: Finding, theirs: Words, ours: Words, at: Size) {
+  require at < ours.each.size
+  require finding.passages is some(shown) and shown == passages.between(theirs, ours)
+  claim passages.was_read(theirs.each, ours.each, at)
+    or prints_word(as_text(finding), ours.each[at])
+
+  if finding.passages is some(all) {
+    prove every passage in all {
+      if passages.has_word(passage.added, ours.each[at]) {
+        prints_word(as_text(finding), ours.each[at])
+      }
+    } by {
+      word_is_printed(as_text(finding), passage.added, ours.each[at])
+    }
+  }
+}
+
+spec fn prints_word(out: [u8], word: [u8]) -> Bool {
+  any line: List<u8> { line.parts(' ').has(word) and prints_line(out, "+", line) }
+}
+
+pub fn as_json(finding: Finding) -> Text {
+  claim json.means(result, finding)
+
+  json.encode(finding) + "\n"
+}
 
 pub fn as_text(finding: Finding) -> Text {
+  claim if finding.passages is some(differing) {
+    every passage in differing { prints_passage(result, passage) }
+  }
+
   var out = ""
   add_line(edit out, finding.name)
 
@@ -26,7 +88,11 @@ pub fn as_text(finding: Finding) -> Text {
   }
 
   if finding.passages is some(differing) {
-    for passage in differing { add_passage(edit out, passage) }
+    for at, passage in differing {
+      invariant every earlier in differing[..at] { prints_passage(out, earlier) }
+
+      add_passage(edit out, passage)
+    }
   }
 
   out
@@ -45,43 +111,60 @@ fn describe(other: Resemblance) -> Text {
 }
 
 fn add_passage(edit out: Text, passage: Passage) {
+  claim prints_passage(out, passage), keeps_lines(old out, out)
+
   add_line(edit out, "  @ line {passage.line} (line {passage.match_line} of the match)")
-  add_marked(edit out, ' ', passage.before)
-  for part in passage.removed {
-    match part {
-      :words(wording) => add_marked(edit out, '-', wording.text)
-      :moved(run) => add_marked(
-        edit out,
-        '<',
-        "{run.count} words moved to line {run.other_line}: {run.opening} …",
-      )
-    }
-  }
-
-  for part in passage.added {
-    match part {
-      :words(wording) => add_marked(edit out, '+', wording.text)
-      :moved(run) => add_marked(
-        edit out,
-        '>',
-        "{run.count} words moved from line {run.other_line}: {run.opening} …",
-      )
-    }
-  }
-
-  add_marked(edit out, ' ', passage.after)
+  add_marked(edit out, " ", passage.before)
+  add_parts(edit out, passage.removed, mark: "-", move_mark: "<", direction: "to")
+  add_parts(edit out, passage.added, mark: "+", move_mark: ">", direction: "from")
+  add_marked(edit out, " ", passage.after)
 }
 
-fn add_marked(edit out: Text, mark: Char, text: Str) {
+fn add_parts(edit out: Text, parts: [Part], mark: Str, move_mark: Str, direction: Str) {
+  claim prints_parts(out, mark, parts), keeps_lines(old out, out)
+
+  for at, part in parts {
+    invariant prints_parts(out, mark, parts[..at]), keeps_lines(old out, out)
+
+    match part {
+      :words(wording) => add_marked(edit out, mark, wording.text)
+      :moved(run) => add_marked(
+        edit out,
+        move_mark,
+        "{run.count} words moved {direction} line {run.other_line}: {run.opening} …",
+      )
+    }
+  }
+}
+
+fn add_marked(edit out: Text, mark: Str, text: Str) {
+  claim prints_text(out, mark, text), keeps_lines(old out, out)
+
   if text.is_empty() { return }
 
   // `lines` would drop a byte-order mark, which may be a word or start one.
-  for line in text.split('\n') { add_line(edit out, "    {mark} {line}") }
+  lines = text.split('\n').list()
+  for at, line in lines {
+    invariant every earlier in lines[..at] { prints_line(out, mark, earlier) }
+    invariant keeps_lines(old out, out)
+
+    spec before = out
+    out.add("    {mark} ")
+    add_line(edit out, line)
+    proof line_is_printed(before, out, mark, line)
+    proof adding_keeps_lines(before, out)
+  }
 }
 
 // The other side wrote these documents, so they mustn't be able to hide words by a terminal's
 // codes.
 fn add_line(edit out: Text, line: Str) {
-  out.add(printf.replace_control_chars(line))
+  claim any safe: Text { is_safe_copy(safe, line) and out == old out + safe + "\n" }
+  claim keeps_lines(old out, out)
+
+  safe_line = printf.replace_control_chars(line)
+  prove is_safe_copy(safe_line, line)
+  out.add(safe_line)
   out.push('\n')
+  proof adding_keeps_lines(old out, out)
 }
