@@ -17,6 +17,14 @@ pub data Resemblance {
   is_identical: Bool,
 }
 
+spec fn Resemblance.describes(self, name: Str, chosen: Candidate) -> Bool {
+  @name == name
+    and @shared_sequences == chosen.similarity.shared
+    and @total_sequences == chosen.similarity.total
+    and @similarity.units == @shared_sequences * 10_000 / @total_sequences
+    and @is_identical == chosen.is_identical
+}
+
 pub data Finding {
   name: Text,
   words: Size,
@@ -34,6 +42,40 @@ pub fn find(index: Store, ids: [Id], threshold: Threshold) -> List<Finding> {
 }
 
 fn examine(index: Store, id: Id, choice: Choice) -> Finding {
+  spec documents = index.catalog.documents
+
+  // The counts and the passages come from this document's text and its reviewed match's.
+  claim if succeeds and choice.reviewed is some(chosen) {
+    any Store.text(_, our_id) returned our_text {
+      any Store.text(_, their_id) returned their_text {
+        our_id == id
+          and their_id == chosen.id
+          and result.passages == passages.between(Words.of(their_text), Words.of(our_text))
+          and result.reviewed_match
+            == recount(documents[chosen.id].name, chosen, Words.of(our_text), Words.of(their_text))
+      }
+    }
+  }
+
+  // Without a reviewed match, nothing is hidden.
+  claim if succeeds and choice.reviewed is none {
+    result.reviewed_match is none and result.passages is none
+  }
+
+  claim if succeeds and choice.unreviewed is some(chosen) {
+    any Store.text(_, our_id) returned our_text {
+      any Store.text(_, their_id) returned their_text {
+        our_id == id
+          and their_id == chosen.id
+          and result.closer_unreviewed
+            == recount(documents[chosen.id].name, chosen, Words.of(our_text), Words.of(their_text))
+      }
+    }
+  }
+
+  claim if succeeds and choice.unreviewed is none { result.closer_unreviewed is none }
+  claim if succeeds { result.name == documents[id].name }
+
   ours = Words.of(index.text(id))
   var finding = Finding {
     name: index.catalog.documents[id].name,
@@ -61,8 +103,13 @@ fn examine(index: Store, id: Id, choice: Choice) -> Finding {
 // The search's quick comparison is only tested, so whatever is reported is counted again from the
 // two texts, by the plain comparison that's proved.
 fn recount(name: Str, chosen: Candidate, ours: Words, theirs: Words) -> Resemblance {
+  spec exact = Similarity.between(ours.sequences(), theirs.sequences())
+  claim result.shared_sequences == exact.shared and result.total_sequences == exact.total
+  claim result.is_identical == (ours.each == theirs.each)
+  claim result.describes(name, chosen)
+
   counts = Similarity.between(ours.sequences(), theirs.sequences())
-  is_identical = ours.run(0, ours.count()) == theirs.run(0, theirs.count())
+  is_identical = ours.is_same_as(theirs)
   if counts != chosen.similarity or is_identical != chosen.is_identical {
     panic("the quick comparison disagrees with the plain one")
   }

@@ -43,6 +43,11 @@ Options is cli.Cli { index as "INDEX", command as "COMMAND" }
 Command is cli.Cli { add as "import" }
 
 fn main() -> u8 {
+  // A report is printed whole, or the command fails.
+  claim if result == 0 {
+    every report_on(_, _, _) returned text { io.printed() == text.bytes }
+  }
+
   options = cli.read<Options>("neardup") catch e { return cli.report(e) }
 
   // Nothing is printed until the index is unlocked, so that a pager can't hold up other runs.
@@ -139,9 +144,15 @@ fn import_batch(index: Path, batch: Str, folder: Path, options: Report) -> Text 
 }
 
 fn report_on(opened: Store, ids: [Id], options: Report) -> Text {
-  findings.find(opened, ids, options.threshold)
-    .map(finding => if options.json { report.as_json(finding) } else { report.as_text(finding) })
-    .join("")
+  claim if succeeds {
+    any findings.find(_, asked, threshold) returned found {
+      asked == ids
+        and threshold == options.threshold
+        and result == report.write(found, options.json)
+    }
+  }
+
+  report.write(findings.find(opened, ids, options.threshold), options.json)
 }
 
 fn review(index: Path, names: [Text], is_reviewed: Bool) -> Text {

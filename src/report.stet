@@ -58,13 +58,26 @@ spec fn prints_word(out: [u8], word: [u8]) -> Bool {
   any line: List<u8> { line.parts(' ').has(word) and prints_line(out, "+", line) }
 }
 
-pub fn as_json(finding: Finding) -> Text {
+pub fn write(all: [Finding], is_json: Bool) -> Text {
+  claim every finding in all {
+    result.contains(if is_json { as_json(finding) } else { as_text(finding) })
+  }
+
+  pieces = all.map(finding => if is_json { as_json(finding) } else { as_text(finding) })
+  prove every at, piece in pieces { pieces.join("").contains(piece) } by {
+    piece_is_joined(pieces, at)
+  }
+
+  pieces.join("")
+}
+
+fn as_json(finding: Finding) -> Text {
   claim json.means(result, finding)
 
   json.encode(finding) + "\n"
 }
 
-pub fn as_text(finding: Finding) -> Text {
+fn as_text(finding: Finding) -> Text {
   claim if finding.passages is some(differing) {
     every passage in differing { prints_passage(result, passage) }
   }

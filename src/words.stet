@@ -80,6 +80,14 @@ fn Words.push(edit self, word: Str, line: Size) {
 
 pub fn Words.count(self) -> Size { @starts.size }
 
+pub fn Words.is_same_as(self, other: Words) -> Bool {
+  claim result == (@each == other.each)
+
+  proof splits_back(@each)
+  proof splits_back(other.each)
+  @joined == other.joined
+}
+
 // Returns the words from `first` up to `end`, with spaces between them.
 pub fn Words.run(self, first: Size, end: Size) -> Str {
   require first <= end <= @count()

@@ -33,3 +33,11 @@ proof fn word_is_printed(out: [u8], parts: [Part], word: [u8]) {
   require prints_parts(out, "+", parts), passages.has_word(parts, word), not word.is_empty()
   claim prints_word(out, word)
 }
+
+proof fn piece_is_joined(pieces: [[u8]], at: Int) {
+  require 0 <= at < pieces.size
+  decreases pieces.size
+  claim appears_at(pieces.join(""), pieces[at], pieces[..at].join("").size)
+
+  if at < pieces.size - 1 { piece_is_joined(pieces[..pieces.size - 1], at) }
+}

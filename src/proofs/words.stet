@@ -92,3 +92,14 @@ proof fn spaced_excerpts(text: [u8], word: [u8]) {
     parts_join(text, ' ', word)
   }
 }
+
+proof fn splits_back(words: [[u8]]) {
+  require every word in words { is_word(word) }
+  decreases words.size
+  claim words.join(" ").parts(' ') == if words.is_empty() { [[]] } else { words }
+
+  if words.last() is some(last) {
+    splits_back(words[..words.size - 1])
+    parts_join(words[..words.size - 1].join(" "), ' ', last)
+  }
+}
