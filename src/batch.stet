@@ -5,7 +5,6 @@ import io
 import sha256
 import ./catalog { Digest }
 import ./minhash
-import ./words { Words }
 
 // Only this many texts are in memory at once.
 const files_at_once = 128
@@ -42,8 +41,10 @@ fn list_files(folder: Path) -> List<io.WalkEntry> {
 fn is_hidden(path: Str) -> Bool { path.split('/').any(name => name.starts_with(".")) }
 
 fn read_document(file: io.WalkEntry) -> Incoming {
+  claim if succeeds { result.keys == minhash.text_keys(result.text) }
+
   contents = io.read_text(file.path)
   text = contents.trim_prefix("\u{feff}")
-  keys = minhash.keys(Words.of(text).sequences())
+  keys = minhash.text_keys(text)
   Incoming { name: file.name, text, keys, digest: sha256.sha256(text) }
 }

@@ -6,6 +6,7 @@
 // Keys are saved, so a change to anything here, or to what a sequence is, needs a new format.
 import splitmix
 import xxh
+import ./words { Words }
 
 pub const bands = 32
 const rows = 4
@@ -17,8 +18,19 @@ const offsets: List<u32> = List.filled_by(signature_size, i => random_word(2 * i
 
 fn random_word(index: Int) -> u32 { u32.wrap(splitmix.mix(u64(index) +% splitmix.increment)) }
 
+// A text is both filed and looked up under these keys.
+pub fn text_keys(text: Str) -> List<Int> { keys(Words.of(text).sequences()) }
+
+// So identical texts always share a key.
+pub proof fn same_words_give_same_keys(a: Str, b: Str) {
+  require words.are_same(a, b)
+  claim text_keys(a) == text_keys(b) and text_keys(a).size == 32
+
+  words.white_space_is_ignored(a, b)
+}
+
 // Returns one key for each band of the signature.
-pub fn keys(sequences: [Str]) -> List<Int> {
+fn keys(sequences: [Str]) -> List<Int> {
   lowest = signature(sequences.map(sequence => u32.wrap(xxh.xxh64(sequence))))
   List.filled_by(bands, band => band_key(band, lowest[band * rows..(band + 1) * rows]))
 }

@@ -29,4 +29,5 @@ test "order and repeats don't change the keys" (sequences: List<Text>) {
 test "the keys that saved indexes hold haven't changed" {
   found = keys(["the quick brown fox jumps", "quick brown fox jumps over"])
   expect xxh.xxh64("{found}") == 16079465871849813704
+  expect text_keys("the quick brown\nfox  jumps over") == found
 }

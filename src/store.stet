@@ -12,7 +12,6 @@ import ./batch
 import ./catalog { Catalog, Document, Id, Place }
 import ./minhash
 import ./segment { Extent, Posting }
-import ./words { Words }
 
 const segment_prefix = "segment-"
 
@@ -86,7 +85,7 @@ pub fn Store.text(self, id: Id) -> Text {
   }
 }
 
-pub fn Store.keys(self, id: Id) -> List<Int> { minhash.keys(Words.of(@text(id)).sequences()) }
+pub fn Store.keys(self, id: Id) -> List<Int> { minhash.text_keys(@text(id)) }
 
 // Returns the documents that have each of the sorted `keys`, apart from those that are withdrawn.
 pub fn Store.documents_by_key(self, keys: [Int]) -> List<List<Id>> {

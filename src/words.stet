@@ -1,6 +1,8 @@
 // Splits a document into words, and into the overlapping word sequences that are compared.
 part proofs/words
 
+import unicode
+
 pub const sequence_words = 5
 
 // A document's words. Only white space is ignored, so case and punctuation count.
@@ -13,7 +15,7 @@ pub type Words {
   claim @starts.size == @each.size and @lines.size == @each.size
   claim @joined == @each.join(" ")
   claim every at in 0..@each.size { @starts.get(at) == start_of(@each, at) }
-  claim every word in @each { is_word(word) }
+  claim every word in @each { is_word(word) and is_utf8(word) }
 
 pub spec fn is_word(word: [u8]) -> Bool {
   not word.is_empty() and not word.has(' ') and not word.has('\n')
@@ -31,6 +33,22 @@ spec fn is_space(code: Int) -> Bool {
 
 spec fn split_at_spaces(characters: [Int]) -> [[Int]] {
   characters.split_where(is_space).filter(word => not word.is_empty())
+}
+
+// Two texts differ only in their white space.
+pub spec fn are_same(a: Str, b: Str) -> Bool {
+  split_at_spaces(utf8_chars(a)) == split_at_spaces(utf8_chars(b))
+}
+
+pub proof fn white_space_is_ignored(a: Str, b: Str) {
+  claim (Words.of(a).each == Words.of(b).each) == are_same(a, b)
+  claim if are_same(a, b) { Words.of(a).sequences() == Words.of(b).sequences() }
+
+  if are_same(a, b) and Words.of(a) returns ours and Words.of(b) returns theirs {
+    prove every at in 0..ours.each.size { ours.each[at] == theirs.each[at] } by {
+      same_characters(ours.each[at], theirs.each[at])
+    }
+  }
 }
 
 pub fn Words.of(text: Str) -> Words {

@@ -103,3 +103,11 @@ proof fn splits_back(words: [[u8]]) {
     parts_join(words[..words.size - 1].join(" "), ' ', last)
   }
 }
+
+proof fn same_characters(a: [u8], b: [u8]) {
+  require is_utf8(a), is_utf8(b), utf8_chars(a) == utf8_chars(b)
+  claim a == b
+
+  unicode.utf8_round_trips_text(a)
+  unicode.utf8_round_trips_text(b)
+}
