@@ -3,8 +3,12 @@ import system { FakeDisk }
 with Fs, Disk, FileInfo, FileControl = FakeDisk.new()
 
 fn joined(directory: Extent, keys: [Int]) -> List<(Int, Int)> {
-  var pairs = List<(Int, Int)>()
-  join(io.open("segment"), directory, keys, (at, document) => pairs.push((keys[at], document)))
+  var buckets = List.filled(keys.size, List<Size>()), pairs = List<(Int, Int)>()
+  join(io.open("segment"), directory, keys, edit buckets)
+  for at, bucket in buckets {
+    for document in bucket { pairs.push((keys[at], document)) }
+  }
+
   pairs.sorted()
 }
 
@@ -22,6 +26,13 @@ test "a join finds just the postings of its keys" (runs: List<(u8, u8)>, wanted:
     .filter(posting => keys.has(posting.key))
     .map(posting => (posting.key, Int(posting.document)))
   expect joined(seal("segment", _ => postings), keys) == expected.sorted()
+}
+
+test "a key is found at either edge of a block, and alone in the last one" {
+  directory =
+    seal("segment", _ => List.filled_by(1025, at => Posting { key: 1024 - at, document: at }))
+  for key in [0, 511, 512, 1023, 1024] { expect joined(directory, [key]) == [(key, 1024 - key)] }
+  expect joined(directory, [-1, 1025]) == []
 }
 
 test "texts read back" (texts: List<Text>) {

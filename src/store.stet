@@ -9,7 +9,7 @@ import file_changes
 import file_trees
 import io
 import ./batch
-import ./catalog { Catalog, Document, Id, Place }
+import ./catalog { Catalog, Document, Id, Place, Segment }
 import ./minhash
 import ./segment { Extent, Posting }
 
@@ -89,14 +89,35 @@ pub fn Store.keys(self, id: Id) -> List<Int> { minhash.text_keys(@text(id)) }
 
 // Returns the documents that have each of the sorted `keys`, apart from those that are withdrawn.
 pub fn Store.documents_by_key(self, keys: [Int]) -> List<List<Id>> {
+  claim never uses files except [files.read]
+  claim if succeeds { @has_joined(@catalog.segments, keys, result) }
+
   var buckets = List.filled(keys.size, List<Id>())
-  for sealed in @catalog.segments {
-    segment.join(io.open(@segment_path(sealed.number)), sealed.directory, keys, (position, id) => {
-      if @catalog.status(id) != :withdrawn { buckets[position].push(id) }
-    })
+  for done, sealed in @catalog.segments {
+    invariant @has_joined(@catalog.segments[..done], keys, buckets)
+
+    segment.join(io.open(@segment_path(sealed.number)), sealed.directory, keys, edit buckets)
   }
 
+  for edit bucket in buckets { bucket.retain(id => @catalog.status(id) != :withdrawn) }
   buckets
+}
+
+// The buckets have every remaining document that any of these segments lists under their keys.
+spec fn Store.has_joined(self, segments: [Segment], keys: [Int], buckets: [List<Id>]) -> Bool {
+  buckets.size == keys.size and every sealed in segments {
+    every contents: List<u8> {
+      every position, key in keys {
+        every id, document in @catalog.documents {
+          if io.holds(@segment_path(sealed.number).display(), contents)
+              and segment.lists(contents, sealed.directory, key, id)
+              and document.place is not none {
+            buckets[position].has(id)
+          }
+        }
+      }
+    }
+  }
 }
 
 // Adds the files in `source` as a batch. Returns false if it's there already, so that an import can
