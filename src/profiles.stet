@@ -7,7 +7,7 @@
 import ./similarity { Similarity }
 
 // The numbers from `first` up to `end`.
-data Run { first: Size, end: Size }
+data Run { first: Size, end: Size } where first < end
 
 // Two profiles can be compared if they come from the same dictionary, and it has all the sequences
 // of at least one of them.
@@ -17,12 +17,22 @@ pub type Profile {
   count: Size,        // How many different sequences there are, even if they have no number.
 }
 
+// Every sequence that it counts has a number.
+pub spec fn Profile.is_whole(self) -> Bool { @count == @sorted.sum(run => run.end - run.first) }
+
 // A sequence's number is its position in the set.
 pub type Dictionary { sequences: Set<Text> = Set() }
 
 pub fn Dictionary.new() -> Dictionary { Dictionary {} }
 
+pub spec fn Dictionary.has(self, sequence: Str) -> Bool { @sequences.has(sequence) }
+
 pub fn Dictionary.add(edit self, sequences: [Str]) {
+  claim every sequence in sequences { @has(sequence) }
+  claim every sequence: Text {
+    if (old self).has(sequence) { @has(sequence) }
+  }
+
   var expected = 0
   for sequence in sequences {
     if @number(sequence, expected) is some(number) {
@@ -34,6 +44,8 @@ pub fn Dictionary.add(edit self, sequences: [Str]) {
 }
 
 pub fn Dictionary.profile(self, sequences: [Str]) -> Profile {
+  claim if every sequence in sequences { @has(sequence) } { result.is_whole() }
+
   var runs = List<Run>(), unnumbered = Set<Str>(), expected = 0
   for sequence in sequences {
     number = @number(sequence, expected) else {
@@ -75,8 +87,16 @@ fn union(runs: [Run]) -> List<Run> {
 }
 
 pub fn Profile.similarity(self, other: Profile) -> Similarity {
+  claim if self == other and @is_whole() { result.shared == result.total }
+
   var shared = 0, our_at = 0, their_at = 0
   while our_at < @sorted.size and their_at < other.sorted.size {
+    invariant if self == other {
+      our_at == their_at
+        and our_at <= @sorted.size
+        and shared == @sorted[..our_at].sum(run => run.end - run.first)
+    }
+
     ours = @sorted[our_at]
     theirs = other.sorted[their_at]
     shared += max(0, min(ours.end, theirs.end) - max(ours.first, theirs.first))

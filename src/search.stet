@@ -2,7 +2,7 @@
 import cores
 import graph
 import parallel
-import ./catalog { Id }
+import ./catalog { Catalog, Id }
 import ./choice { Candidate, Choice }
 import ./profiles { Dictionary, Profile }
 import ./similarity { Threshold }
@@ -31,10 +31,10 @@ pub fn closest(index: Store, ids: [Id], threshold: Threshold) -> Map<Id, Choice>
   plan = make_plan(index, ids)
   choices = cores.map(plan.families, family => {
     members = profile_members(index, family)
-    parallel.map(family.targets, target => {
-      candidates = plan.compare(target, members)
-      (target.id, choice.choose(index.catalog, target.id, candidates, threshold))
-    })
+    parallel.map(
+      family.targets,
+      target => (target.id, plan.choose(index.catalog, target, members, threshold)),
+    )
   })
 
   Map.of_pairs(choices.flat_map(pairs => copy pairs))
@@ -86,12 +86,82 @@ fn profile_members(index: Store, family: Family) -> List<Profile> {
   members
 }
 
+spec fn Plan.is_candidate(self, target: Target, id: Id) -> Bool {
+  any bucket in target.buckets { @buckets.get(bucket) is some(ids) and ids.has(id) }
+}
+
+// Each of the target's candidates has a position of its own.
+spec fn Plan.tells_apart(self, target: Target) -> Bool {
+  every a: Id {
+    every b: Id {
+      if @is_candidate(target, a) and @is_candidate(target, b) and a != b {
+        @positions.get(a) != @positions.get(b)
+      }
+    }
+  }
+}
+
+spec fn Plan.has_same_profile(self, members: [Profile], target: Target, id: Id) -> Bool {
+  @positions.get(target.id) is some(ours)
+    and @positions.get(id) is some(theirs)
+    and members.get(ours) is some(profile)
+    and profile.is_whole()
+    and members.get(theirs) == profile
+}
+
+fn Plan.choose(
+  self,
+  contents: Catalog,
+  target: Target,
+  members: [Profile],
+  threshold: Threshold,
+) -> Choice {
+  // At any threshold, an earlier copy in one of the target's buckets gets an identical text named.
+  claim every id: Id {
+    if id < target.id
+        and contents.documents.get(id) is some(document)
+        and document.status() != :withdrawn
+        and @tells_apart(target)
+        and @is_candidate(target, id)
+        and @has_same_profile(members, target, id) {
+      (result.reviewed is some(chosen) and chosen.is_identical)
+        or (result.unreviewed is some(earlier) and earlier.is_identical)
+    }
+  }
+
+  choice.choose(contents, target.id, @compare(target, members), threshold)
+}
+
 // Compares the target with each of its candidates, once. `members` are its family's profiles.
 fn Plan.compare(self, target: Target, members: [Profile]) -> List<Candidate> {
+  claim every id: Id {
+    if @tells_apart(target) and @is_candidate(target, id) {
+      any found in result { found.id == id }
+    }
+  }
+
+  claim every found in result {
+    if @has_same_profile(members, target, found.id) {
+      found.is_identical and found.similarity.shared == found.similarity.total
+    }
+  }
+
   ours = members[@positions[target.id]]
   var is_compared = List.filled(members.size, false), candidates = List<Candidate>()
-  for bucket in target.buckets {
-    for id in @buckets[bucket] {
+  for done, bucket in target.buckets {
+    invariant @marks_agree(target, is_compared, candidates)
+    invariant every earlier in target.buckets[..done] {
+      earlier < @buckets.size and @are_marked(@buckets[earlier], is_compared)
+    }
+
+    for at, id in @buckets[bucket] {
+      invariant @marks_agree(target, is_compared, candidates)
+      invariant every earlier in target.buckets[..done] {
+        earlier < @buckets.size and @are_marked(@buckets[earlier], is_compared)
+      }
+
+      invariant @are_marked(@buckets[bucket][..at], is_compared)
+
       position = @positions[id]
       if is_compared[position] { continue }
       is_compared[position] = true
@@ -106,4 +176,25 @@ fn Plan.compare(self, target: Target, members: [Profile]) -> List<Candidate> {
   }
 
   candidates
+}
+
+spec fn Plan.are_marked(self, ids: [Id], is_compared: [Bool]) -> Bool {
+  every id in ids {
+    @positions.get(id) is some(position) and is_compared.get(position) == true
+  }
+}
+
+spec fn Plan.marks_agree(
+  self,
+  target: Target,
+  is_compared: [Bool],
+  candidates: [Candidate],
+) -> Bool {
+  every position, is_marked in is_compared {
+    if is_marked {
+      any found in candidates {
+        @is_candidate(target, found.id) and @positions.get(found.id) == position
+      }
+    }
+  }
 }
