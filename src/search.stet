@@ -1,4 +1,6 @@
 // Finds each document's candidates, by joining its keys against the segments, and compares them.
+part proofs/search
+
 import cores
 import graph
 import parallel
@@ -43,28 +45,76 @@ pub fn closest(index: Store, ids: [Id], threshold: Threshold) -> Map<Id, Choice>
 fn make_plan(index: Store, ids: [Id]) -> Plan {
   keys_by_target = cores.map(ids, id => index.keys(id))
   keys = Set.of(keys_by_target.flat_map(own => copy own).sorted())
-  buckets = index.documents_by_key(keys.keys())
+  targets = List.filled_by(ids.size, at => Target {
+    id: ids[at],
+    buckets: keys_by_target[at].map(
+      key => Size(keys.position(key) else panic("each key was added"))
+    ),
+  })
+
+  Plan.of(index.documents_by_key(keys.keys()), targets, index.catalog.documents.size)
+}
+
+spec fn is_placed(members: [Id], positions: [Size], id: Int) -> Bool {
+  positions.get(id) is some(position) and members.get(position) == id
+}
+
+fn Plan.of(take buckets: List<List<Id>>, targets: [Target], document_count: Size) -> Plan {
+  claim result.buckets == old buckets
+  claim every target in targets {
+    any family in result.families { family.targets.has(target) }
+  }
+
+  // A target that's in its own buckets has all its candidates in its family, each at its position.
+  claim every family in result.families {
+    every target in family.targets {
+      every bucket in result.buckets {
+        if bucket.has(target.id) {
+          every id in bucket { is_placed(family.members, result.positions, id) }
+        }
+      }
+    }
+  }
 
   var connected = graph.UnionFind.new()
-  var is_member = List.filled(index.catalog.documents.size, false)
-  for bucket in buckets {
-    for id in bucket {
+  var is_member = List.filled(document_count, false)
+  for done, bucket in buckets {
+    invariant every earlier in buckets[..done] { is_joined(connected, is_member, earlier) }
+
+    for at, id in bucket {
+      invariant every earlier in buckets[..done] { is_joined(connected, is_member, earlier) }
+      invariant is_joined(connected, is_member, bucket[..at])
+
       _ = connected.union(bucket[0], id)
       is_member[id] = true
     }
   }
 
+  spec sets = connected
   var families = Map<Size, Family>(), positions = List<Size>.filled(is_member.size, 0)
   for id in 0..is_member.size {
+    invariant every n: Int { connected.smallest_in_set(n) == sets.smallest_in_set(n) }
+    invariant are_placed(sets, is_member, families, positions, id)
+    invariant every _, group in families { group.targets.is_empty() }
+
     if not is_member[id] { continue }
     edit family = families.get_or_insert(connected.find(id), Family {})
     positions[id] = family.members.size
     family.members.push(id)
   }
 
-  for at, id in ids {
-    own = keys_by_target[at].map(key => Size(keys.position(key) else panic("each key was added")))
-    families[connected.find(id)].targets.push(Target { id, buckets: own })
+  for at, target in targets {
+    invariant every n: Int { connected.smallest_in_set(n) == sets.smallest_in_set(n) }
+    invariant are_placed(sets, is_member, families, positions, is_member.size)
+    invariant every root, family in families {
+      every own in family.targets { sets.smallest_in_set(own.id) == root }
+    }
+
+    invariant every earlier in targets[..at] {
+      any _, family in families { family.targets.has(earlier) }
+    }
+
+    families[connected.find(target.id)].targets.push(target)
   }
 
   Plan { buckets, families: families.values(), positions }
@@ -176,25 +226,4 @@ fn Plan.compare(self, target: Target, members: [Profile]) -> List<Candidate> {
   }
 
   candidates
-}
-
-spec fn Plan.are_marked(self, ids: [Id], is_compared: [Bool]) -> Bool {
-  every id in ids {
-    @positions.get(id) is some(position) and is_compared.get(position) == true
-  }
-}
-
-spec fn Plan.marks_agree(
-  self,
-  target: Target,
-  is_compared: [Bool],
-  candidates: [Candidate],
-) -> Bool {
-  every position, is_marked in is_compared {
-    if is_marked {
-      any found in candidates {
-        @is_candidate(target, found.id) and @positions.get(found.id) == position
-      }
-    }
-  }
 }
