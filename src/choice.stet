@@ -10,6 +10,11 @@ pub data Choice {
   unreviewed: Candidate?,  // The closest earlier one that's still to be read, if that's closer.
 }
 
+pub spec fn Choice.names_a_copy(self) -> Bool {
+  (@reviewed is some(chosen) and chosen.is_identical)
+    or (@unreviewed is some(earlier) and earlier.is_identical)
+}
+
 pub fn choose(
   contents: Catalog,
   document: Id,
@@ -67,8 +72,7 @@ pub fn choose(
         and contents.status(other.id) != :withdrawn
         and other.is_identical
         and other.similarity.meets(threshold) {
-      (result.reviewed is some(chosen) and chosen.is_identical)
-        or (result.unreviewed is some(earlier) and earlier.is_identical)
+      result.names_a_copy()
     }
   }
 

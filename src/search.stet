@@ -31,14 +31,7 @@ data Plan {
 // Returns the choice for each of `ids`, none of which may be withdrawn.
 pub fn closest(index: Store, ids: [Id], threshold: Threshold) -> Map<Id, Choice> {
   plan = make_plan(index, ids)
-  choices = cores.map(plan.families, family => {
-    members = profile_members(index, family)
-    parallel.map(
-      family.targets,
-      target => (target.id, plan.choose(index.catalog, target, members, threshold)),
-    )
-  })
-
+  choices = cores.map(plan.families, family => plan.search_family(index, family, threshold))
   Map.of_pairs(choices.flat_map(pairs => copy pairs))
 }
 
@@ -59,6 +52,16 @@ spec fn is_placed(members: [Id], positions: [Size], id: Int) -> Bool {
   positions.get(id) is some(position) and members.get(position) == id
 }
 
+spec fn Plan.is_in_own_buckets(self, target: Target) -> Bool {
+  every bucket in target.buckets { @buckets.get(bucket) is some(ids) and ids.has(target.id) }
+}
+
+spec fn Plan.has_candidates(self, family: Family, target: Target) -> Bool {
+  every id: Id {
+    if @is_candidate(target, id) { is_placed(family.members, @positions, id) }
+  }
+}
+
 fn Plan.of(take buckets: List<List<Id>>, targets: [Target], document_count: Size) -> Plan {
   claim result.buckets == old buckets
   claim every target in targets {
@@ -68,11 +71,7 @@ fn Plan.of(take buckets: List<List<Id>>, targets: [Target], document_count: Size
   // A target that's in its own buckets has all its candidates in its family, each at its position.
   claim every family in result.families {
     every target in family.targets {
-      every bucket in result.buckets {
-        if bucket.has(target.id) {
-          every id in bucket { is_placed(family.members, result.positions, id) }
-        }
-      }
+      if result.is_in_own_buckets(target) { result.has_candidates(family, target) }
     }
   }
 
@@ -120,20 +119,166 @@ fn Plan.of(take buckets: List<List<Id>>, targets: [Target], document_count: Size
   Plan { buckets, families: families.values(), positions }
 }
 
+// Every read of a document so far has given its text in this list.
+spec fn index_holds(texts: [Text]) -> Bool {
+  every Store.text(_, id) returned text { texts.get(id) == text }
+}
+
+spec fn are_copies(texts: [Text], a: Id, b: Id) -> Bool {
+  a < texts.size and b < texts.size and words.are_same(texts[a], texts[b])
+}
+
+fn Plan.search_family(
+  self,
+  index: Store,
+  family: Family,
+  threshold: Threshold,
+) -> List<(Id, Choice)> {
+  // At any threshold, an earlier copy in one of a target's buckets gets an identical text named.
+  claim every texts: List<Text> {
+    every at, target in family.targets {
+      every id, document in index.catalog.documents {
+        if succeeds
+            and index_holds(texts)
+            and @is_in_own_buckets(target)
+            and @has_candidates(family, target)
+            and id < target.id
+            and document.status() != :withdrawn
+            and @is_candidate(target, id)
+            and are_copies(texts, target.id, id) {
+          result[at].0 == target.id and result[at].1.names_a_copy()
+        }
+      }
+    }
+  }
+
+  members = profile_members(index, family)
+  prove every target in family.targets {
+    if @has_candidates(family, target) { @tells_apart(target) }
+  }
+
+  prove every target in family.targets {
+    every id: Id {
+      if @is_in_own_buckets(target) and @is_candidate(target, id) {
+        @is_candidate(target, target.id)
+      }
+    }
+  }
+
+  parallel.map(
+    family.targets,
+    target => (target.id, @choose(index.catalog, target, members, threshold)),
+  )
+}
+
 // Only the targets' sequences are kept, so the dictionary grows with the batch and not the index.
 fn profile_members(index: Store, family: Family) -> List<Profile> {
+  // A target and its copies get the same profile.
+  claim if succeeds { result.size == family.members.size }
+  claim every all: List<Text> {
+    every i, ours in family.members {
+      every j, theirs in family.members {
+        if succeeds
+            and index_holds(all)
+            and family.targets.any(target => target.id == ours)
+            and are_copies(all, ours, theirs) {
+          result[i].is_whole() and result[i] == result[j]
+        }
+      }
+    }
+  }
+
   var dictionary = Dictionary.new(), members = List<Profile>()
+  spec var done = 0
   for chunk in family.targets.chunks(texts_at_once) {
-    texts = chunk.map(target => index.text(target.id))
-    for words in parallel.map(texts, text => Words.of(text)) { dictionary.add(words.sequences()) }
+    invariant 0 <= done <= family.targets.size
+    invariant _rest.remaining() == family.targets[done..].chunks(texts_at_once).remaining()
+    invariant every all: List<Text> {
+      every target in family.targets[..done] {
+        if index_holds(all) {
+          target.id < all.size
+            and every sequence in Words.of(all[target.id]).sequences() { dictionary.has(sequence) }
+        }
+      }
+    }
+
+    texts = read_texts(index, chunk.map(target => target.id))
+    add_texts(edit dictionary, texts)
+    spec done += chunk.size
   }
 
   for chunk in family.members.chunks(texts_at_once) {
-    texts = chunk.map(id => index.text(id))
-    members.append(parallel.map(texts, text => dictionary.profile(Words.of(text).sequences())))
+    invariant members.size <= family.members.size
+    invariant _rest.remaining() == family.members[members.size..].chunks(texts_at_once).remaining()
+    invariant every all: List<Text> {
+      every target in family.targets {
+        if index_holds(all) {
+          target.id < all.size
+            and every sequence in Words.of(all[target.id]).sequences() { dictionary.has(sequence) }
+        }
+      }
+    }
+
+    invariant every all: List<Text> {
+      every at, profile in members {
+        id = family.members[at]
+        if index_holds(all) {
+          id < all.size
+            and profile_of(dictionary, all[id]) returns _
+            and profile == profile_of(dictionary, all[id])
+            and if family.targets.any(target => target.id == id) { profile.is_whole() }
+        }
+      }
+    }
+
+    texts = read_texts(index, chunk)
+    members.append(parallel.map(texts, text => profile_of(dictionary, text)))
+  }
+
+  prove every a: Text {
+    every b: Text {
+      if words.are_same(a, b)
+          and profile_of(dictionary, a) returns ours
+          and profile_of(dictionary, b) returns theirs {
+        ours == theirs
+      }
+    }
+  } by {
+    words.white_space_is_ignored(a, b)
   }
 
   members
+}
+
+fn profile_of(dictionary: Dictionary, text: Str) -> Profile {
+  claim if every sequence in Words.of(text).sequences() { dictionary.has(sequence) } {
+    result.is_whole()
+  }
+
+  dictionary.profile(Words.of(text).sequences())
+}
+
+fn add_texts(edit dictionary: Dictionary, texts: [Text]) {
+  claim every text in texts {
+    every sequence in Words.of(text).sequences() { dictionary.has(sequence) }
+  }
+
+  claim every sequence: Text {
+    if (old dictionary).has(sequence) { dictionary.has(sequence) }
+  }
+
+  for split in parallel.map(texts, text => Words.of(text)) { dictionary.add(split.sequences()) }
+}
+
+fn read_texts(index: Store, ids: [Id]) -> List<Text> {
+  claim if succeeds { result.size == ids.size }
+  claim every all: List<Text> {
+    if succeeds and index_holds(all) {
+      every at, id in ids { all.get(id) == result[at] }
+    }
+  }
+
+  ids.map(id => index.text(id))
 }
 
 spec fn Plan.is_candidate(self, target: Target, id: Id) -> Bool {
@@ -174,8 +319,7 @@ fn Plan.choose(
         and @tells_apart(target)
         and @is_candidate(target, id)
         and @has_same_profile(members, target, id) {
-      (result.reviewed is some(chosen) and chosen.is_identical)
-        or (result.unreviewed is some(earlier) and earlier.is_identical)
+      result.names_a_copy()
     }
   }
 

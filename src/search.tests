@@ -91,3 +91,26 @@ test "the index finds what comparing every pair does" (
     }
   }
 }
+
+// This crosses every limit on how many are handled at once: texts, files and a block's postings.
+test "each of many similar texts finds its own copy" {
+  set_time_limit(120s)
+  count = 130
+  template = List.filled_by(30, at => "w{at}").join(" ")
+  store.create("index")
+  var index = Store.open_to_change("index")
+  for batch in 0..2 {
+    for at in 0..count {
+      Fs.files["batch{batch}/{at.zero_pad(3)}"] = "{template} {at}".into_bytes()
+    }
+
+    expect index.import_batch("batch{batch}", "batch{batch}")
+  }
+
+  if each(false, true) { index.compact() }
+  choices = closest(index, List<Id>.filled_by(count, at => count + at), 1)
+  for at in 0..count {
+    expect choices[count + at].unreviewed
+      == Candidate { id: at, similarity: Similarity { shared: 27, total: 27 }, is_identical: true }
+  }
+}
