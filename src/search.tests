@@ -1,6 +1,7 @@
 import system { FakeDisk }
 import ./catalog { Status }
 import ./similarity { Similarity }
+import ./minhash
 
 with Fs, Disk, FileInfo, FileControl = FakeDisk.new()
 
@@ -113,4 +114,19 @@ test "each of many similar texts finds its own copy" {
     expect choices[count + at].unreviewed
       == Candidate { id: at, similarity: Similarity { shared: 27, total: 27 }, is_identical: true }
   }
+}
+
+// One key is enough to find a copy, so a search would seldom notice that others were lost.
+test "each remaining document is filed under all of its keys, and no others" (
+  drafts: Drafts,
+  compacts: Bool,
+) {
+  var index = stored(drafts)
+  if compacts { index.compact() }
+  own_keys = drafts.map(draft => minhash.text_keys(draft.text()))
+  keys = Set.of(own_keys.flat_map(own => copy own)).keys().sorted()
+  remaining =
+    List<Id>.filled_by(drafts.size, id => id).filter(id => drafts[id].status != :withdrawn)
+  expect index.documents_by_key(keys)
+    == keys.map(key => remaining.filter(id => own_keys[id].has(key)))
 }
