@@ -95,12 +95,6 @@ pub fn choose(
   }
 
   if reviewed is some(best) and unreviewed is some(other) and not other.is_closer(best) {
-    prove every third in candidates {
-      if is_as_close(other, third) { is_as_close(best, third) }
-    } by {
-      closeness_is_transitive(best, other, third)
-    }
-
     unreviewed = none
   }
 
@@ -112,10 +106,6 @@ spec fn is_as_close(chosen: Candidate, other: Candidate) -> Bool {
     or (not other.is_identical
       and chosen.similarity.shared * other.similarity.total
         >= other.similarity.shared * chosen.similarity.total)
-}
-
-proof fn closeness_is_transitive(a: Candidate, b: Candidate, c: Candidate) {
-  claim if is_as_close(a, b) and is_as_close(b, c) { is_as_close(a, c) }
 }
 
 // Of two that are equally close, the earlier document wins.

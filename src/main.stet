@@ -65,12 +65,9 @@ spec fn is_named(names: [Text], document: Document) -> Bool {
 // The status that a command leaves a document with.
 spec fn status_after(command: Command, document: Document) -> Status {
   match command {
-    :review(names, options)
-      if is_named(names, document) and document.status() != :withdrawn => if options.undo {
-        :unreviewed
-      } else {
-        :reviewed
-      }
+    _ if document.status() == :withdrawn => :withdrawn
+    :review(names, Review { undo: false }) if is_named(names, document) => :reviewed
+    :review(names, Review { undo: true }) if is_named(names, document) => :unreviewed
     :withdraw(names) if is_named(names, document) => :withdrawn
     else => document.status()
   }

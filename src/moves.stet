@@ -45,15 +45,7 @@ pub fn find(theirs: [Str], ours: [Str], differences: [Change]) -> List<Move> {
   // A word of the match is free if it was removed, and no move has taken it yet.
   var is_free = List.filled(theirs.size, false), openings = Map<Text, Size>()
   for change in differences {
-    invariant every at, free in is_free {
-      if free { is_removed(differences, at) }
-    }
-
     for from in change.removed.first..change.removed.end {
-      invariant every at, free in is_free {
-        if free { is_removed(differences, at) }
-      }
-
       is_free[from] = true
       if from + min_move_words <= change.removed.end {
         _ = openings.get_or_insert(opening(theirs, from), from)
@@ -62,19 +54,13 @@ pub fn find(theirs: [Str], ours: [Str], differences: [Change]) -> List<Move> {
   }
 
   var moves = List<Move>()
-  for index, change in differences {
+  for change in differences {
     invariant are_free(is_free, differences, moves)
     invariant every move in moves { move.length >= 12 and move.is_inside(differences) }
-    invariant never_overlap(moves)
-    invariant every move in moves {
-      index > 0 and move.to + move.length <= differences[index - 1].added.end
-    }
 
     var to = change.added.first
     while to + min_move_words <= change.added.end {
       invariant change.added.first <= to <= change.added.end
-      invariant are_free(is_free, differences, moves)
-      invariant every move in moves { move.length >= 12 and move.is_inside(differences) }
       invariant never_overlap(moves)
       invariant every move in moves { move.to + move.length <= to }
 
@@ -87,11 +73,6 @@ pub fn find(theirs: [Str], ours: [Str], differences: [Change]) -> List<Move> {
       if length < min_move_words {
         to += 1
         continue
-      }
-
-      prove every at in from..from + length { is_free[at] }
-      prove every move in moves {
-        not (from <= max(from, move.from) < min(from + length, move.from + move.length))
       }
 
       proof removed_by_one_change(differences, from, from + length)
@@ -119,8 +100,6 @@ proof fn removed_by_one_change(differences: [Change], first: Int, end: Int) {
   require every at in first..end { is_removed(differences, at) }
   decreases end - first
   claim any change in differences { change.removed.has(first, end) }
-
-  prove is_removed(differences, end - 1)
 
   if first < end - 1 { removed_by_one_change(differences, first, end - 1) }
 }

@@ -174,8 +174,6 @@ fn parts(document: Words, span: Span, moved: Map<Size, Moved>) -> List<Part> {
       }
     }
 
-    spec done = found
-    spec start = at
     if moved.get(at) is some(run) {
       found.push(:moved(run))
       at += run.count
@@ -183,14 +181,6 @@ fn parts(document: Words, span: Span, moved: Map<Size, Moved>) -> List<Part> {
       first = at
       while at < span.end and not moved.has(at) { at += 1 }
       found.push(:words(Wording { text: document.excerpt(first, at) }))
-    }
-
-    prove every other: Words {
-      if fit(moved, document, span, other) {
-        at <= span.end and spell_out(found, document.each[span.first..at], other)
-      }
-    } by {
-      one_more_part(done, found[done.size], document.each, span.first, start, at, other)
     }
   }
 

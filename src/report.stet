@@ -1,6 +1,4 @@
 // Writes findings, for people or for other programs.
-part proofs/report
-
 import json
 import printf
 import ./findings { Finding, Resemblance }
@@ -48,8 +46,6 @@ pub proof fn no_word_is_hidden(finding: Finding, theirs: Words, ours: Words, at:
       if passages.has_word(passage.added, ours.each[at]) {
         prints_word(as_text(finding), ours.each[at])
       }
-    } by {
-      word_is_printed(as_text(finding), passage.added, ours.each[at])
     }
   }
 }
@@ -63,12 +59,7 @@ pub fn write(all: [Finding], is_json: Bool) -> Text {
     result.contains(if is_json { as_json(finding) } else { as_text(finding) })
   }
 
-  pieces = all.map(finding => if is_json { as_json(finding) } else { as_text(finding) })
-  prove every at, piece in pieces { pieces.join("").contains(piece) } by {
-    piece_is_joined(pieces, at)
-  }
-
-  pieces.join("")
+  all.map(finding => if is_json { as_json(finding) } else { as_text(finding) }).join("")
 }
 
 fn as_json(finding: Finding) -> Text {
@@ -101,11 +92,7 @@ fn as_text(finding: Finding) -> Text {
   }
 
   if finding.passages is some(differing) {
-    for at, passage in differing {
-      invariant every earlier in differing[..at] { prints_passage(out, earlier) }
-
-      add_passage(edit out, passage)
-    }
+    for passage in differing { add_passage(edit out, passage) }
   }
 
   out
@@ -123,6 +110,14 @@ fn describe(other: Resemblance) -> Text {
   "{other.name} ({other.similarity}, {counts}{if other.is_identical { ", identical" } else { "" }})"
 }
 
+spec fn keeps_lines(before: [u8], after: [u8]) -> Bool {
+  every mark: List<u8> {
+    every line: List<u8> {
+      if prints_line(before, mark, line) { prints_line(after, mark, line) }
+    }
+  }
+}
+
 fn add_passage(edit out: Text, passage: Passage) {
   claim prints_passage(out, passage), keeps_lines(old out, out)
 
@@ -136,9 +131,7 @@ fn add_passage(edit out: Text, passage: Passage) {
 fn add_parts(edit out: Text, parts: [Part], mark: Str, move_mark: Str, direction: Str) {
   claim prints_parts(out, mark, parts), keeps_lines(old out, out)
 
-  for at, part in parts {
-    invariant prints_parts(out, mark, parts[..at]), keeps_lines(old out, out)
-
+  for part in parts {
     match part {
       :words(wording) => add_marked(edit out, mark, wording.text)
       :moved(run) => add_marked(
@@ -156,16 +149,9 @@ fn add_marked(edit out: Text, mark: Str, text: Str) {
   if text.is_empty() { return }
 
   // `lines` would drop a byte-order mark, which may be a word or start one.
-  lines = text.split('\n').list()
-  for at, line in lines {
-    invariant every earlier in lines[..at] { prints_line(out, mark, earlier) }
-    invariant keeps_lines(old out, out)
-
-    spec before = out
+  for line in text.split('\n') {
     out.add("    {mark} ")
     add_line(edit out, line)
-    proof line_is_printed(before, out, mark, line)
-    proof adding_keeps_lines(before, out)
   }
 }
 
@@ -175,9 +161,6 @@ fn add_line(edit out: Text, line: Str) {
   claim any safe: Text { is_safe_copy(safe, line) and out == old out + safe + "\n" }
   claim keeps_lines(old out, out)
 
-  safe_line = printf.replace_control_chars(line)
-  prove is_safe_copy(safe_line, line)
-  out.add(safe_line)
+  out.add(printf.replace_control_chars(line))
   out.push('\n')
-  proof adding_keeps_lines(old out, out)
 }

@@ -153,17 +153,6 @@ fn Plan.search_family(
   }
 
   members = profile_members(index, family)
-  prove every target in family.targets {
-    if @has_candidates(family, target) { @tells_apart(target) }
-  }
-
-  prove every target in family.targets {
-    every id: Id {
-      if @is_in_own_buckets(target) and @is_candidate(target, id) {
-        @is_candidate(target, target.id)
-      }
-    }
-  }
 
   parallel.map(
     family.targets,
@@ -173,8 +162,9 @@ fn Plan.search_family(
 
 // Only the targets' sequences are kept, so the dictionary grows with the batch and not the index.
 fn profile_members(index: Store, family: Family) -> List<Profile> {
-  // A target and its copies get the same profile.
   claim if succeeds { result.size == family.members.size }
+
+  // A target and its copies get the same profile.
   claim every all: List<Text> {
     every i, ours in family.members {
       every j, theirs in family.members {
@@ -343,18 +333,12 @@ fn Plan.compare(self, target: Target, members: [Profile]) -> List<Candidate> {
   ours = members[@positions[target.id]]
   var is_compared = List.filled(members.size, false), candidates = List<Candidate>()
   for done, bucket in target.buckets {
-    invariant @marks_agree(target, is_compared, candidates)
     invariant every earlier in target.buckets[..done] {
       earlier < @buckets.size and @are_marked(@buckets[earlier], is_compared)
     }
 
-    for at, id in @buckets[bucket] {
+    for id in @buckets[bucket] {
       invariant @marks_agree(target, is_compared, candidates)
-      invariant every earlier in target.buckets[..done] {
-        earlier < @buckets.size and @are_marked(@buckets[earlier], is_compared)
-      }
-
-      invariant @are_marked(@buckets[bucket][..at], is_compared)
 
       position = @positions[id]
       if is_compared[position] { continue }

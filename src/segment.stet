@@ -104,11 +104,7 @@ fn append_postings(
     done += chunk.size
   }
 
-  spec blocks = written.contents
-  extent = append(bytes.encode(directory), edit written, write)
-  proof stay_listed(blocks, written.contents, directory.blocks, postings)
-  prove has_record(written.contents, extent, directory)
-  extent
+  append(bytes.encode(directory), edit written, write)
 }
 
 fn append_block(
@@ -133,10 +129,6 @@ fn append_block(
   }
 
   extent = append(bytes.encode(block), edit written, write)
-  prove has_record(written.contents, extent, block)
-  prove every at, posting in chunk {
-    block.keys[at] == posting.key and block.lists(posting.key, posting.document)
-  }
 
   BlockEntry { first_key: chunk[0].key, last_key: chunk[chunk.size - 1].key, extent }
 }
@@ -179,7 +171,6 @@ pub fn join(file: io.File, directory: Extent, keys: [Int], edit buckets: List<Li
 
   entries = read_record<Directory>(file, directory).blocks
   for done, entry in entries {
-    invariant only_grow(old buckets, buckets)
     invariant every contents: List<u8> {
       every position, key in keys {
         every document: Size {
@@ -197,7 +188,7 @@ pub fn join(file: io.File, directory: Extent, keys: [Int], edit buckets: List<Li
   }
 }
 
-pub spec fn only_grow(before: [List<Size>], after: [List<Size>]) -> Bool {
+spec fn only_grow(before: [List<Size>], after: [List<Size>]) -> Bool {
   after.size == before.size and every position, bucket in before {
     every document in bucket { after[position].has(document) }
   }
@@ -219,7 +210,6 @@ fn Block.join(self, keys: [Int], first: Size, edit buckets: List<List<Size>>) {
 
   var position = first
   for index, key in @keys {
-    invariant only_grow(old buckets, buckets)
     invariant every at in first..keys.size {
       every document: Size {
         if @lists(keys[at], document) {
@@ -231,13 +221,7 @@ fn Block.join(self, keys: [Int], first: Size, edit buckets: List<List<Size>>) {
       }
     }
 
-    spec start = position
-    while position < keys.size and keys[position] < key {
-      invariant start <= position
-        and every at in start..position { at < keys.size and keys[at] < key }
-
-      position += 1
-    }
+    while position < keys.size and keys[position] < key { position += 1 }
 
     if keys.get(position) == key { buckets[position].push(@documents[index]) }
   }

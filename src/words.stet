@@ -41,8 +41,10 @@ pub spec fn are_same(a: Str, b: Str) -> Bool {
 }
 
 pub proof fn white_space_is_ignored(a: Str, b: Str) {
-  claim (Words.of(a).each == Words.of(b).each) == are_same(a, b)
-  claim if are_same(a, b) { Words.of(a).sequences() == Words.of(b).sequences() }
+  claim if Words.of(a) returns ours and Words.of(b) returns theirs {
+    (ours.each == theirs.each) == are_same(a, b)
+      and if are_same(a, b) { ours.sequences() == theirs.sequences() }
+  }
 
   if are_same(a, b) and Words.of(a) returns ours and Words.of(b) returns theirs {
     prove every at in 0..ours.each.size { ours.each[at] == theirs.each[at] } by {
@@ -58,8 +60,11 @@ pub fn Words.of(text: Str) -> Words {
   var words = Words { joined: "", starts: [], lines: [], each: proof_only([]) }
   var line = 1, start = 0, at = 0
   for c in text.chars {
+    // The word that's being read runs from `start` to `at`.
     invariant 0 <= start <= at <= text.size, text.is_boundary(start), text.is_boundary(at)
     invariant _rest == text.bytes[at..]
+
+    // It has no white space so far.
     invariant start == at or is_word(text.bytes[start..at])
     invariant not utf8_chars(text.bytes[start..at]).any(is_space)
     invariant words.each.map(utf8_chars) + split_at_spaces(utf8_chars(text.bytes[start..]))

@@ -13,24 +13,6 @@ proof fn ends_where_it_starts(move: Move, differences: [Change]) {
   }
 }
 
-proof fn one_more_part(
-  shown: [Part],
-  part: Part,
-  all: [[u8]],
-  first: Int,
-  at: Int,
-  end: Int,
-  other: Words,
-) {
-  require 0 <= first <= at <= end <= all.size
-  require spell_out(shown, all[first..at], other), part.stands_for(all[at..end], other)
-  claim spell_out(shown + [part], all[first..end], other)
-
-  prove part.count() == end - at
-  prove all[first..end][at - first..] == all[at..end]
-    and all[first..end][..at - first] == all[first..at]
-}
-
 proof fn read_or_in_part(theirs: Words, all: [[u8]], shown: [Part], first: Int, end: Int, at: Int) {
   require 0 <= first <= at < end <= all.size, spell_out(shown, all[first..end], theirs)
   decreases shown.size
@@ -38,12 +20,9 @@ proof fn read_or_in_part(theirs: Words, all: [[u8]], shown: [Part], first: Int, 
 
   if shown.last() is some(last) {
     start = end - last.count()
-    prove all[first..end][start - first..] == all[start..end]
-      and all[first..end][..start - first] == all[first..start]
     if at < start {
       read_or_in_part(theirs, all, shown[..shown.size - 1], first, start, at)
     } else {
-      prove all[start..end][at - start] == all[at]
       prove every from in 0..theirs.each.size {
         if end - start >= 5
             and from + end - start <= theirs.each.size
@@ -83,7 +62,6 @@ proof fn read_or_in_passage(
   to = if index == 0 { 0 } else { differences[index - 1].added.end }
   end = if index == differences.size { ours.each.size } else { differences[index].added.first }
   if at >= to {
-    prove changes.gap_is_same(theirs.each, ours.each, differences, index)
     prove SharedRun { from, to, length: end - to }.may_hide(theirs.each, ours.each, at)
   } else if at >= differences[index - 1].added.first {
     read_or_in_part(

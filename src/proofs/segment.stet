@@ -10,11 +10,4 @@ spec fn all_listed(contents: [u8], entries: [BlockEntry], postings: [Posting]) -
 proof fn stay_listed(before: [u8], after: [u8], entries: [BlockEntry], postings: [Posting]) {
   require before.is_prefix_of(after), all_listed(before, entries, postings)
   claim all_listed(after, entries, postings)
-
-  prove every entry in entries {
-    if has_part(before, entry.extent) {
-      before[entry.extent.at..entry.extent.at + entry.extent.size]
-        == after[entry.extent.at..entry.extent.at + entry.extent.size]
-    }
-  }
 }

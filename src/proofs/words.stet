@@ -13,29 +13,15 @@ proof fn next_character(text: Str, start: Int, at: Int, c: Char) {
   claim c.is_space() or every i in at..next { text.bytes[i] != ' ' and text.bytes[i] != '\n' }
 
   bytes = text.bytes
-  prove utf8_width(bytes[at]) == c.utf8_size()
-  utf8_chars_cut(bytes, at)
-  utf8_rest(bytes[at..])
-  prove next <= text.size and text.is_boundary(next)
-  utf8_part(bytes, start, at)
-  utf8_part(bytes, start, next)
   prove utf8_chars(bytes[at..next]) == [Int(c)]
   prove bytes[start..next] == bytes[start..at] + bytes[at..next]
-  utf8_chars_join(bytes[start..at], bytes[at..next])
   prove bytes[start..] == bytes[start..next] + bytes[next..]
-  utf8_chars_join(bytes[start..next], bytes[next..])
 }
 
 proof fn first_word(word: [Int], space: Int, rest: [Int]) {
   require not word.any(is_space), is_space(space)
   claim split_at_spaces(word + [space] + rest)
     == if word.is_empty() { split_at_spaces(rest) } else { [word] + split_at_spaces(rest) }
-
-  whole = word + [space] + rest
-  prove whole[word.size] == space
-  prove whole.find_where(is_space) == word.size
-  prove whole[..word.size] == word and whole[word.size + 1..] == rest
-  prove whole.split_where(is_space) == [word] + rest.split_where(is_space)
 }
 
 proof fn only_word(word: [Int]) {
@@ -57,7 +43,6 @@ proof fn run_is_slice(words: [[u8]], first: Int, end: Int) {
   claim words.join(" ")[start_of(words, first)..words[..end].join(" ").size]
     == words[first..end].join(" ")
 
-  if end < words.size { join_in_two(words, end) }
   if first > 0 { join_in_two(words[..end], first) }
 }
 
@@ -67,9 +52,6 @@ proof fn one_more_word(text: [u8], word: [u8]) {
   claim in_excerpt(text + "\n" + word) == in_excerpt(text) + [word]
   claim in_excerpt(text + " " + word) == in_excerpt(text) + [word]
 
-  parts_one(word, '\n')
-  parts_one(word, ' ')
-  parts_join(text, '\n', word)
   spaced_excerpts(text, word)
 }
 
@@ -83,13 +65,9 @@ proof fn spaced_excerpts(text: [u8], word: [u8]) {
     rest = text[end + 1..]
     spaced_excerpts(rest, word)
     prove text == text[..end] + "\n" + rest
-    prove text + " " + word == text[..end] + "\n" + (rest + " " + word)
-    parts_join(text[..end], '\n', rest)
     parts_join(text[..end], '\n', rest + " " + word)
   } else {
     parts_one(text, '\n')
-    parts_one(text + " " + word, '\n')
-    parts_join(text, ' ', word)
   }
 }
 
@@ -98,10 +76,7 @@ proof fn splits_back(words: [[u8]]) {
   decreases words.size
   claim words.join(" ").parts(' ') == if words.is_empty() { [[]] } else { words }
 
-  if words.last() is some(last) {
-    splits_back(words[..words.size - 1])
-    parts_join(words[..words.size - 1].join(" "), ' ', last)
-  }
+  if words.last() is some(last) { splits_back(words[..words.size - 1]) }
 }
 
 proof fn same_characters(a: [u8], b: [u8]) {
