@@ -6,21 +6,10 @@ import graph
 import parallel
 import ./catalog { Catalog, Id }
 import ./choice { Candidate, Choice }
-import ./profiles { Dictionary, Profile }
+import ./families { Family, Target }
+import ./profiles { Profile }
 import ./similarity { Threshold }
 import ./store { Store }
-import ./words { Words }
-
-// Only this many of a family's texts are in memory at once.
-const texts_at_once = 64
-
-// A bucket lists the documents that have one key. A target is a document that's being searched for,
-// and its candidates are the documents in its buckets.
-data Target { id: Id, buckets: List<Size> }
-
-// Documents that are connected by their buckets. No candidate is outside its target's family, so
-// each family has a dictionary of its own, which is dropped once it has been compared.
-data Family { members: List<Id> = [], targets: List<Target> = [] }
 
 data Plan {
   buckets: List<List<Id>>,
@@ -119,15 +108,6 @@ fn Plan.of(take buckets: List<List<Id>>, targets: [Target], document_count: Size
   Plan { buckets, families: families.values(), positions }
 }
 
-// Every read of a document so far has given its text in this list.
-spec fn index_holds(texts: [Text]) -> Bool {
-  every Store.text(_, id) returned text { texts.get(id) == text }
-}
-
-spec fn are_copies(texts: [Text], a: Id, b: Id) -> Bool {
-  a < texts.size and b < texts.size and words.are_same(texts[a], texts[b])
-}
-
 fn Plan.search_family(
   self,
   index: Store,
@@ -139,136 +119,25 @@ fn Plan.search_family(
     every at, target in family.targets {
       every id, document in index.catalog.documents {
         if succeeds
-            and index_holds(texts)
+            and families.index_holds(texts)
             and @is_in_own_buckets(target)
             and @has_candidates(family, target)
             and id < target.id
             and document.status() != :withdrawn
             and @is_candidate(target, id)
-            and are_copies(texts, target.id, id) {
+            and families.are_copies(texts, target.id, id) {
           result[at].0 == target.id and result[at].1.names_a_copy()
         }
       }
     }
   }
 
-  members = profile_members(index, family)
+  members = families.profile_members(index, family)
 
   parallel.map(
     family.targets,
     target => (target.id, @choose(index.catalog, target, members, threshold)),
   )
-}
-
-// Only the targets' sequences are kept, so the dictionary grows with the batch and not the index.
-fn profile_members(index: Store, family: Family) -> List<Profile> {
-  claim if succeeds { result.size == family.members.size }
-
-  // A target and its copies get the same profile.
-  claim every all: List<Text> {
-    every i, ours in family.members {
-      every j, theirs in family.members {
-        if succeeds
-            and index_holds(all)
-            and family.targets.any(target => target.id == ours)
-            and are_copies(all, ours, theirs) {
-          result[i].is_whole() and result[i] == result[j]
-        }
-      }
-    }
-  }
-
-  var dictionary = Dictionary.new(), members = List<Profile>()
-  spec var done = 0
-  for chunk in family.targets.chunks(texts_at_once) {
-    invariant 0 <= done <= family.targets.size
-    invariant _rest.remaining() == family.targets[done..].chunks(texts_at_once).remaining()
-    invariant every all: List<Text> {
-      every target in family.targets[..done] {
-        if index_holds(all) {
-          target.id < all.size
-            and every sequence in Words.of(all[target.id]).sequences() { dictionary.has(sequence) }
-        }
-      }
-    }
-
-    texts = read_texts(index, chunk.map(target => target.id))
-    add_texts(edit dictionary, texts)
-    spec done += chunk.size
-  }
-
-  for chunk in family.members.chunks(texts_at_once) {
-    invariant members.size <= family.members.size
-    invariant _rest.remaining() == family.members[members.size..].chunks(texts_at_once).remaining()
-    invariant every all: List<Text> {
-      every target in family.targets {
-        if index_holds(all) {
-          target.id < all.size
-            and every sequence in Words.of(all[target.id]).sequences() { dictionary.has(sequence) }
-        }
-      }
-    }
-
-    invariant every all: List<Text> {
-      every at, profile in members {
-        id = family.members[at]
-        if index_holds(all) {
-          id < all.size
-            and profile_of(dictionary, all[id]) returns _
-            and profile == profile_of(dictionary, all[id])
-            and if family.targets.any(target => target.id == id) { profile.is_whole() }
-        }
-      }
-    }
-
-    texts = read_texts(index, chunk)
-    members.append(parallel.map(texts, text => profile_of(dictionary, text)))
-  }
-
-  prove every a: Text {
-    every b: Text {
-      if words.are_same(a, b)
-          and profile_of(dictionary, a) returns ours
-          and profile_of(dictionary, b) returns theirs {
-        ours == theirs
-      }
-    }
-  } by {
-    words.white_space_is_ignored(a, b)
-  }
-
-  members
-}
-
-fn profile_of(dictionary: Dictionary, text: Str) -> Profile {
-  claim if every sequence in Words.of(text).sequences() { dictionary.has(sequence) } {
-    result.is_whole()
-  }
-
-  dictionary.profile(Words.of(text).sequences())
-}
-
-fn add_texts(edit dictionary: Dictionary, texts: [Text]) {
-  claim every text in texts {
-    every sequence in Words.of(text).sequences() { dictionary.has(sequence) }
-  }
-
-  claim every sequence: Text {
-    if (old dictionary).has(sequence) { dictionary.has(sequence) }
-  }
-
-  for split in parallel.map(texts, text => Words.of(text)) { dictionary.add(split.sequences()) }
-}
-
-fn read_texts(index: Store, ids: [Id]) -> List<Text> {
-  claim if succeeds { result.size == ids.size }
-  claim every all: List<Text> {
-    if succeeds and index_holds(all) {
-      every at, id in ids { all.get(id) == result[at] }
-    }
-  }
-
-  ids.map(id => index.text(id))
 }
 
 spec fn Plan.is_candidate(self, target: Target, id: Id) -> Bool {
