@@ -7,6 +7,8 @@
   and "1.000", mean different things in a contract. Only white space is ignored.
 - **Does a withdrawal cover copies?** Here it covers the named documents alone. A copy under another
   name is another document, and can still be a match.
+- **Should a report name a later, unreviewed copy?** Here it doesn't. "Already in the index" in rule 2
+  means earlier, so of two unreviewed copies, only the later one's report names the other.
 
 ## Rules that must always hold
 1. A similarity that I'm shown is an exact count of the word sequences that the two documents
@@ -22,6 +24,8 @@
 ## Other rules
 - A word is whatever stands between white space, so a language without spaces is compared by whole
   phrases. A text of under five words is one sequence.
+- An invisible character, such as a zero-width space or a byte-order mark after a file's start, is
+  part of its word and is printed as it is. So a `-` word and a `+` word can look alike.
 - "Identical" means the same words in the same order. A similarity of 1 doesn't imply it.
 - Of equally close candidates, an identical one wins, and then the earliest. A batch's documents are
   in the order of their paths.

@@ -68,26 +68,65 @@ shared their boilerplate and nothing else.
 
 ## What's proved and what's tested
 
-Proved:
-- Given two lists of sequences, the plain comparison counts them exactly. A similarity meets the
-  threshold just when its exact fraction does.
-- Of the candidates that it's given, the choice is never withdrawn or below the threshold. The match
-  is a reviewed document, no reviewed candidate is closer, and an earlier identical one is never
-  passed over for one that differs.
-- Outside the changes that are found, a document and its match have the same words in the same
-  order. Whatever is called moved is word for word the same.
-- No change to the catalog loses or renames a document, or undoes a withdrawal.
-- An import saves the catalog at most once, and only after its segment is sealed. `compact` removes
-  the segments that it merged only after it has saved the catalog.
+The proofs are about calls that return, so they don't rule out a crash.
 
-Checked at run time:
-- Candidates are compared in a quicker way. Each reported similarity is counted again by the plain
-  comparison, and the program stops if the two differ.
-- Whatever is read from the index is checked against its checksum.
+**Similarities are exact.**
+- Proved: a text's words are all that stands between white space, and its sequences are every run of
+  five of them, or all of a shorter text. A finding's counts are the exact counts for its two texts,
+  its similarity is rounded down, and it says "identical" just when the words are the same. A
+  similarity meets the threshold just when its exact fraction does.
+- Checked at run time: candidates are compared in a quicker way. Each reported one is counted again
+  by the proved comparison, and the program stops if the two differ.
+- Only tested: the quick counts for the candidates that lose, and the text of the line that shows a
+  match.
 
-Only tested:
-- Splitting text into words and sequences, and laying out the changes as passages.
-- Finding the candidates, and so that identical texts are always found. The search is tested against
-  a model that compares every pair, and the built program on 4,000 contracts.
-- That a command happens whole or not at all, with a simulated kill, power loss and disk failure at
-  its file operations, and that commands can run at the same time.
+**The match is the closest reviewed candidate.**
+- Proved, for the candidates and counts that the choice is given: the match is reviewed, isn't
+  withdrawn and meets the threshold. No reviewed candidate is closer, and of equally close ones an
+  identical one wins, and then the earliest. The closest earlier unreviewed document is chosen in the
+  same way, and is named just when it's closer than the match, or there's no match.
+- Only tested: how often a text that's similar but not identical becomes a candidate.
+
+**Identical texts are always found.** Each of these steps is proved:
+1. Texts that differ only in white space get the same 32 keys.
+2. Sorting keys into a segment's blocks leaves each one listed there, with its document.
+3. A join gives every remaining document that any segment lists under one of its keys, as long as
+   the files don't change while they're read.
+4. A document that's listed under its own keys is grouped with all the others under those keys.
+5. If one of those is an earlier copy that isn't withdrawn, an identical document is named, at any
+   threshold.
+
+No one claim joins those steps, so the rule as a whole is only tested. What lies between them is that
+`import` and `compact` file each document under its keys, that a segment's bytes reach its file, and
+that the search asks for each document's keys and passes on its own answer. Those are tested against
+a model that compares every pair, and by the built program on 4,000 contracts.
+
+**No words are hidden.**
+- Proved: each word of a document that has a match is printed on a `+` line, unless the match has it
+  in the same run of words. That run is at least five words long, or else opens or closes both
+  documents. Only characters that are unsafe in a terminal are replaced.
+- Proved: outside the changes, the two documents have the same words in the same order. Each change
+  has a passage, which holds all of its added and removed words in order, spelled out or as a move.
+  A move is at least 12 words long, is word for word the same, stays inside one change on each side,
+  and overlaps no other.
+- Proved: every `+` and `-` line of a finding's passages is in the report, and a JSON line holds the
+  whole finding. A command that makes a report and exits with 0 has written all of it.
+- Only tested: the order of the printed lines, that a line which repeats is printed each time, the
+  line numbers, the words around a passage, the printed notes of moves, and that a report covers each
+  document that was asked for. One test rebuilds documents from their matches and the printed report.
+
+**Only the named documents are marked.**
+- Proved, of every catalog that a command saves: only an import adds documents, and those start
+  unreviewed. Only `review` and `withdraw` change a status. They set it for all the documents that
+  their names stand for and no others, though `review` passes over withdrawn ones, and they succeed
+  only if they've saved it. No change to the catalog loses or renames a document, or undoes a
+  withdrawal.
+- Only tested: that a catalog reads back as it was saved, that `init` leaves an existing one alone,
+  and which names are accepted or refused.
+
+**A command happens whole or not at all.**
+- Proved: an import saves the catalog at most once, and only after its segment is sealed. `compact`
+  removes the segments that it merged only after it has saved the catalog.
+- Checked at run time: whatever is read from the index is checked against its checksum.
+- Only tested: a simulated kill, power loss and disk failure at a command's file operations, and
+  commands that run at the same time.

@@ -13,6 +13,8 @@ proof fn next_character(text: Str, start: Int, at: Int, c: Char) {
   claim c.is_space() or every i in at..next { text.bytes[i] != ' ' and text.bytes[i] != '\n' }
 
   bytes = text.bytes
+
+  // The bytes from `at` to `next` are just `c`, so the text can be cut on either side of them.
   prove utf8_chars(bytes[at..next]) == [Int(c)]
   prove bytes[start..next] == bytes[start..at] + bytes[at..next]
   prove bytes[start..] == bytes[start..next] + bytes[next..]
