@@ -21,6 +21,14 @@ test "changes that are under five words apart are joined" {
   expect shown("a X 1 2 3 4 5 Y z", "a P 1 2 3 4 5 Q z") == ["X>P", "Y>Q"]
 }
 
+test "a clause that's added or dropped leaves the next one alone, though they have words in common" {
+  clause = "Also You may not sell it."
+  short = "Acme lends the van to you. You may not drive it on any public road in May."
+  long = "Bolt lends the van to you. {clause} You may not drive it on any public road in June."
+  expect shown(short, long) == ["Acme>Bolt", ">{clause}", "May.>June."]
+  expect shown(long, short) == ["Bolt>Acme", "{clause}>", "June.>May."]
+}
+
 test "swapped amounts are shown, though every sequence is shared" {
   fee = "a b c d FEE a b c d"
   expect shown(
