@@ -34,6 +34,16 @@ pub spec fn are_apart(changes: [Change]) -> Bool {
   }
 }
 
+// What's removed and what's added neither start nor end with the same word.
+spec fn Change.is_tight(self, theirs: [[u8]], ours: [[u8]]) -> Bool {
+  @removed.end <= theirs.size
+    and @added.end <= ours.size
+    and if @removed.first < @removed.end and @added.first < @added.end {
+      theirs[@removed.first] != ours[@added.first]
+        and theirs[@removed.end - 1] != ours[@added.end - 1]
+    }
+}
+
 // Returns the changes that turn `theirs` into `ours`, in order. The diff only suggests where shared
 // runs start, so a fault in it could lengthen a change but not hide one.
 pub fn between(theirs: [Str], ours: [Str]) -> List<Change> {
@@ -44,6 +54,9 @@ pub fn between(theirs: [Str], ours: [Str]) -> List<Change> {
   claim every change in result {
     change.removed.end <= theirs.size and change.added.end <= ours.size
   }
+
+  // No change takes in unchanged words at either end.
+  claim every change in result { change.is_tight(theirs, ours) }
 
   var changes = List<Change>()
   var their_at = common_length(theirs, ours), our_at = their_at
