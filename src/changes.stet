@@ -45,7 +45,7 @@ spec fn Change.is_tight(self, theirs: [[u8]], ours: [[u8]]) -> Bool {
 }
 
 // Returns the changes that turn `theirs` into `ours`, in order. The diff only suggests where shared
-// runs start, so a fault in it could lengthen a change but not hide one.
+// runs are, so a fault in it could lengthen a change but not hide one.
 pub fn between(theirs: [Str], ours: [Str]) -> List<Change> {
   // Outside the changes, the two have the same words in the same order.
   claim every index in 0..=result.size { gap_is_same(theirs, ours, result, index) }
@@ -61,26 +61,31 @@ pub fn between(theirs: [Str], ours: [Str]) -> List<Change> {
   var changes = List<Change>()
   var their_at = common_length(theirs, ours), our_at = their_at
   for step in diff.items(theirs, ours) {
+    invariant every change in changes { change.is_tight(theirs, ours) }
+    invariant their_at == theirs.size or our_at == ours.size or theirs[their_at] != ours[our_at]
+
     :same(their_next, our_next) = step else continue
     if not (their_at <= their_next < theirs.size and our_at <= our_next < ours.size) { continue }
 
-    length = common_length(theirs[their_next..], ours[our_next..])
-    ends_both = their_next + length == theirs.size and our_next + length == ours.size
-    if length < min_gap_words and not ends_both { continue }
+    // The diff may have paired this run's first words with others, so look both ways.
+    behind = common_ending(theirs[their_at..their_next], ours[our_at..our_next])
+    ahead = common_length(theirs[their_next..], ours[our_next..])
+    if behind + ahead < min_gap_words { continue }
 
     changes.push(Change {
-      removed: Span { first: their_at, end: their_next },
-      added: Span { first: our_at, end: our_next },
+      removed: Span { first: their_at, end: their_next - behind },
+      added: Span { first: our_at, end: our_next - behind },
     })
 
-    their_at = their_next + length
-    our_at = our_next + length
+    their_at = their_next + ahead
+    our_at = our_next + ahead
   }
 
   if their_at < theirs.size or our_at < ours.size {
+    ending = common_ending(theirs[their_at..], ours[our_at..])
     changes.push(Change {
-      removed: Span { first: their_at, end: theirs.size },
-      added: Span { first: our_at, end: ours.size },
+      removed: Span { first: their_at, end: theirs.size - ending },
+      added: Span { first: our_at, end: ours.size - ending },
     })
   }
 
@@ -94,6 +99,23 @@ fn common_length(theirs: [Str], ours: [Str]) -> Size {
 
   var length = 0
   while length < theirs.size and length < ours.size and theirs[length] == ours[length] {
+    length += 1
+  }
+
+  length
+}
+
+// Returns how many words the two end with in common.
+fn common_ending(theirs: [Str], ours: [Str]) -> Size {
+  claim result <= theirs.size, result <= ours.size
+  claim theirs[theirs.size - result..] == ours[ours.size - result..]
+  claim result == theirs.size
+    or result == ours.size
+    or theirs[theirs.size - result - 1] != ours[ours.size - result - 1]
+
+  var length = 0
+  while length < min(theirs.size, ours.size)
+      and theirs[theirs.size - length - 1] == ours[ours.size - length - 1] {
     length += 1
   }
 
