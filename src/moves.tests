@@ -28,3 +28,10 @@ test "a word of the match moves only once" {
 }
 
 test "a copy of words that stayed isn't a move" { expect moved("abX", "abXab") == [] }
+
+test "clauses that open with the same twelve words each move whole" {
+  expect moved("abXabYZW", "XYabZabW")
+    == [Move { from: 0, to: 80, length: 12 }, Move { from: 52, to: 132, length: 12 }]
+  expect moved("abcXabdYZW", "XYabdZabcW")
+    == [Move { from: 58, to: 80, length: 18 }, Move { from: 0, to: 138, length: 18 }]
+}
