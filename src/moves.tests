@@ -35,3 +35,43 @@ test "clauses that open with the same twelve words each move whole" {
   expect moved("abcXabdYZW", "XYabdZabcW")
     == [Move { from: 58, to: 80, length: 18 }, Move { from: 0, to: 138, length: 18 }]
 }
+
+type Letter = a | b | c | long
+type Letters = List<Letter> where it.size <= 16
+
+fn spell(letters: [Letter]) -> Text {
+  clauses(letters.map(letter => if letter == :long { "X" } else { letter.name }).join(""))
+}
+
+// Each run of twelve words in the spans that has no word in `taken`.
+fn runs_left(words: [Str], spans: [changes.Span], taken: [changes.Span]) -> Set<Text> {
+  var runs = Set<Text>()
+  for span in spans {
+    for first in span.first..span.end {
+      end = first + 12
+      if end <= span.end and taken.all(other => other.end <= first or end <= other.first) {
+        runs.add(words[first..end].join(" "))
+      }
+    }
+  }
+
+  runs
+}
+
+test "no twelve words are left to be printed both as removed and as added" (
+  before: Letters,
+  after: Letters,
+) {
+  // These stay in place, so whatever else the two share has moved past them.
+  fixed = clauses("PQRST")
+  (their_text, our_text) = (spell(before) + fixed, fixed + spell(after))
+  (theirs, ours) = (their_text.words().list(), our_text.words().list())
+  differences = changes.between(theirs, ours)
+  found = find(theirs, ours, differences)
+
+  sources = found.map(move => changes.Span { first: move.from, end: move.from + move.length })
+  targets = found.map(move => changes.Span { first: move.to, end: move.to + move.length })
+  removed = runs_left(theirs, differences.map(change => change.removed), sources)
+  added = runs_left(ours, differences.map(change => change.added), targets)
+  expect removed.intersection(added).keys() == []
+}
