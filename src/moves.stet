@@ -4,6 +4,10 @@ import ./changes { Change }
 // A shorter run may well be a stock phrase, and it's as quick to read as a note about it.
 const min_move_words = 12
 
+// A move is the longest from this many of the places that open as it does. Trying them all would
+// take quadratic time on a text that repeats itself.
+const max_sources_tried = 32
+
 // The `length` words at `from` in the match are at `to` in the document.
 pub data Move { from: Size, to: Size, length: Size }
 
@@ -43,12 +47,12 @@ pub fn find(theirs: [Str], ours: [Str], differences: [Change]) -> List<Move> {
   }
 
   // A word of the match is free if it was removed, and no move has taken it yet.
-  var is_free = List.filled(theirs.size, false), openings = Map<Text, Size>()
-  for change in differences {
-    for from in change.removed.first..change.removed.end {
+  var is_free = List.filled(theirs.size, false), openings = Map<Text, List<Size>>()
+  for change in reverse differences {
+    for from in reverse change.removed.first..change.removed.end {
       is_free[from] = true
       if from + min_move_words <= change.removed.end {
-        _ = openings.get_or_insert(opening(theirs, from), from)
+        openings.get_or_insert(opening(theirs, from), []).push(from)
       }
     }
   }
@@ -64,13 +68,12 @@ pub fn find(theirs: [Str], ours: [Str], differences: [Change]) -> List<Move> {
       invariant never_overlap(moves)
       invariant every move in moves { move.to + move.length <= to }
 
-      from = openings.get(opening(ours, to)) else {
+      edit sources = openings.get(opening(ours, to)) else {
         to += 1
         continue
       }
 
-      length = free_length(theirs[from..], ours[to..change.added.end], is_free[from..])
-      if length < min_move_words {
+      (from, length) = longest_run(edit sources, theirs, ours[to..change.added.end], is_free) else {
         to += 1
         continue
       }
@@ -105,6 +108,31 @@ proof fn removed_by_one_change(differences: [Change], first: Int, end: Int) {
 }
 
 fn opening(words: [Str], first: Size) -> Text { words[first..first + min_move_words].join(" ") }
+
+// Returns the source and the length of the longest move that `added` starts with. `sources` has the
+// earliest last, and loses those that other moves have taken.
+fn longest_run(
+  edit sources: List<Size>,
+  theirs: [Str],
+  added: [Str],
+  is_free: [Bool],
+) -> (Size, Size)? {
+  claim if result is some((from, length)) {
+    12 <= length <= added.size
+      and from + length <= min(theirs.size, is_free.size)
+      and theirs[from..from + length] == added[..length]
+      and every at in from..from + length { is_free[at] }
+  }
+
+  while sources.last() is some(from)
+      and free_length(theirs[from..], added, is_free[from..]) < min_move_words {
+    _ = sources.pop()
+  }
+
+  sources.last_items(max_sources_tried)
+    .map(from => (from, free_length(theirs[from..], added, is_free[from..])))
+    .max_by(((from, length)) => (length, -from))
+}
 
 // Returns how many free words the two start with in common.
 fn free_length(theirs: [Str], ours: [Str], is_free: [Bool]) -> Size {
