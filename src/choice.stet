@@ -1,5 +1,5 @@
 // Chooses which of a document's candidates to report.
-import ./catalog { Catalog, Id }
+import ./catalog { Catalog, Id, Status }
 import ./similarity { Similarity, Threshold }
 
 // Another document, and how it compares with the one that's being reported on.
@@ -13,6 +13,17 @@ pub data Choice {
 pub spec fn Choice.names_a_copy(self) -> Bool {
   (@reviewed is some(chosen) and chosen.is_identical)
     or (@unreviewed is some(earlier) and earlier.is_identical)
+}
+
+pub spec fn Choice.may_be_offered(self, contents: Catalog, threshold: Threshold) -> Bool {
+  (if @reviewed is some(chosen) { chosen.qualifies(contents, :reviewed, threshold) })
+    and (if @unreviewed is some(earlier) { earlier.qualifies(contents, :unreviewed, threshold) })
+}
+
+spec fn Candidate.qualifies(self, contents: Catalog, status: Status, threshold: Threshold) -> Bool {
+  contents.documents.get(@id) is some(document)
+    and document.status() == status
+    and @similarity.shared * 10_000 >= threshold.units * @similarity.total
 }
 
 pub fn choose(

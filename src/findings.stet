@@ -1,7 +1,7 @@
 // Works out what to tell a reviewer about each document.
 import cores
 import json { Json }
-import ./catalog { Id }
+import ./catalog { Document, Id, Status }
 import ./choice { Candidate, Choice }
 import ./passages { Passage }
 import ./search
@@ -25,6 +25,17 @@ spec fn Resemblance.describes(self, name: Str, chosen: Candidate) -> Bool {
     and @is_identical == chosen.is_identical
 }
 
+// It names a document that has this status, and its counts meet the threshold.
+spec fn Resemblance.qualifies(
+  self,
+  documents: [Document],
+  status: Status,
+  threshold: Threshold,
+) -> Bool {
+  @shared_sequences * 10_000 >= threshold.units * @total_sequences
+    and any document in documents { document.name == @name and document.status() == status }
+}
+
 pub data Finding {
   name: Text,
   words: Size,
@@ -35,10 +46,33 @@ pub data Finding {
 
 pub Finding is Json { writes_null = true }
 
+spec fn Finding.may_be_offered(self, documents: [Document], threshold: Threshold) -> Bool {
+  (if @reviewed_match is some(chosen) { chosen.qualifies(documents, :reviewed, threshold) })
+    and (if @closer_unreviewed is some(earlier) {
+      earlier.qualifies(documents, :unreviewed, threshold)
+    })
+}
+
 // Returns a finding for each of `ids`, none of which may be withdrawn.
 pub fn find(index: Store, ids: [Id], threshold: Threshold) -> List<Finding> {
+  spec documents = index.catalog.documents
+
+  // Each document gets its finding, which offers nothing that's withdrawn or below the threshold.
+  claim if succeeds {
+    result.size == ids.size and every at, id in ids {
+      documents.get(id)?.name == result[at].name and result[at].may_be_offered(documents, threshold)
+    }
+  }
+
   choices = search.closest(index, ids, threshold)
-  cores.map(ids, id => examine(index, id, choices[id]))
+  found = cores.map(ids, id => examine(index, id, choices[id]))
+  prove every at, id in ids { documents.get(id)?.name == found[at].name }
+  prove every id in ids {
+    choices.get(id) is some(chosen) and chosen.may_be_offered(index.catalog, threshold)
+  }
+
+  prove every finding in found { finding.may_be_offered(documents, threshold) }
+  found
 }
 
 fn examine(index: Store, id: Id, choice: Choice) -> Finding {
@@ -74,7 +108,12 @@ fn examine(index: Store, id: Id, choice: Choice) -> Finding {
   }
 
   claim if succeeds and choice.unreviewed is none { result.closer_unreviewed is none }
-  claim if succeeds { result.name == documents[id].name }
+  claim if succeeds { documents.get(id)?.name == result.name }
+  claim every threshold: Threshold {
+    if succeeds and choice.may_be_offered(index.catalog, threshold) {
+      result.may_be_offered(documents, threshold)
+    }
+  }
 
   ours = Words.of(index.text(id))
   var finding = Finding {

@@ -19,9 +19,19 @@ data Plan {
 
 // Returns the choice for each of `ids`, none of which may be withdrawn.
 pub fn closest(index: Store, ids: [Id], threshold: Threshold) -> Map<Id, Choice> {
+  claim if succeeds {
+    every _, chosen in result { chosen.may_be_offered(index.catalog, threshold) }
+  }
+
   plan = make_plan(index, ids)
   choices = cores.map(plan.families, family => plan.search_family(index, family, threshold))
-  Map.of_pairs(choices.flat_map(pairs => copy pairs))
+  prove every pairs in choices {
+    every pair in pairs { pair.1.may_be_offered(index.catalog, threshold) }
+  }
+
+  all = choices.flat_map(pairs => copy pairs)
+  prove every pair in all { pair.1.may_be_offered(index.catalog, threshold) }
+  Map.of_pairs(all)
 }
 
 fn make_plan(index: Store, ids: [Id]) -> Plan {
@@ -114,6 +124,10 @@ fn Plan.search_family(
   family: Family,
   threshold: Threshold,
 ) -> List<(Id, Choice)> {
+  claim if succeeds {
+    every pair in result { pair.1.may_be_offered(index.catalog, threshold) }
+  }
+
   // At any threshold, an earlier copy in one of a target's buckets gets an identical text named.
   claim every texts: List<Text> {
     every at, target in family.targets {
@@ -170,6 +184,8 @@ fn Plan.choose(
   members: [Profile],
   threshold: Threshold,
 ) -> Choice {
+  claim result.may_be_offered(contents, threshold)
+
   // At any threshold, an earlier copy in one of the target's buckets gets an identical text named.
   claim every id: Id {
     if id < target.id
