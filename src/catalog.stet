@@ -117,6 +117,14 @@ pub fn Catalog.replace_segments(edit self, extents: Map<Id, Extent>, directory: 
   claim @documents.size == old @documents.size
   claim every id in 0..@documents.size { @documents[id].status() == (old @documents)[id].status() }
 
+  // The old segments are about to be removed, so no text may be left in one.
+  claim @segments is [only] and only.number == old @next_segment and only.directory == directory
+  claim every id, document in @documents {
+    if document.place is some(place) {
+      place.segment == old @next_segment and extents.get(id) == place.extent
+    }
+  }
+
   number = @next_segment
   for id, edit document in @documents {
     if document.place is not none {
