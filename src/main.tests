@@ -153,6 +153,8 @@ table Concurrent | arguments: Str {
   review         | "ix review jan"
   withdraw       | "ix withdraw jan/lease"
   show           | "ix show jan/lease"
+  report         | "ix report jan"
+  compact        | "ix compact"
 }
 
 test "two commands at once act as if one ran after the other" (
