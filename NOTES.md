@@ -9,6 +9,21 @@
   name is another document, and can still be a match.
 - **Should a report name a later, unreviewed copy?** Here it doesn't. "Already in the index" in rule 2
   means earlier, so of two unreviewed copies, only the later one's report names the other.
+- **Should `review --undo` reach the documents that leaned on it?** Here it doesn't. If A is marked
+  by mistake, and B is then reviewed from its differences alone, B stays reviewed once A's mark is
+  undone. It then hides words that nobody has read, even in A's report. The alternative is to record
+  which match each review relied on.
+- **Should an import pass over dot files without a word?** Here it does, for the sake of .DS_Store
+  and .git, so a contract named ".NET licence.txt" is left out too. It could list or refuse them.
+- **Should invisible characters be spelled out?** Here a zero-width space, or a byte-order mark after
+  a file's start, is part of its word and is printed as it is. So a `-` word and a `+` word can look
+  alike. The report could print a code such as <U+200B>.
+- **Are there contracts in Chinese, Japanese or Thai?** Here a word is whatever stands between white
+  space, so these are compared by whole phrases, and a near copy may get no match. Splitting them by
+  character would need a new index format.
+- **Should `compact` check or repair an index?** Here it succeeds without reading a lone segment that
+  has nothing withdrawn, even a damaged one. It rebuilds damaged keys only after another import or a
+  withdrawal. It could rewrite the segment every time.
 
 ## Rules that must always hold
 1. A similarity that I'm shown is an exact count of the word sequences that the two documents
@@ -22,10 +37,8 @@
 7. If the index's files are damaged, I get an error and not a wrong answer.
 
 ## Other rules
-- A word is whatever stands between white space, so a language without spaces is compared by whole
-  phrases. A text of under five words is one sequence.
-- An invisible character, such as a zero-width space or a byte-order mark after a file's start, is
-  part of its word and is printed as it is. So a `-` word and a `+` word can look alike.
+- A text of under five words is one sequence.
+- Only a line feed ends a line, so a file whose lines end in a lone CR is all on line 1.
 - "Identical" means the same words in the same order. A similarity of 1 doesn't imply it.
 - Of equally close candidates, an identical one wins, and then the earliest. A batch's documents are
   in the order of their paths.
@@ -34,8 +47,10 @@
   never hides any words.
 - A threshold is above 0 and at most 1, with up to four decimal places. Similarities are rounded down
   to four places when they're shown.
-- Changes that are under five words apart are shown as one. A moved passage is abridged if it has at
-  least 12 words.
+- Changes that are under five words apart are shown as one. What a change removes and what it adds
+  never start or end with the same word.
+- A moved passage is abridged if it has at least 12 words. An extra copy of a passage is printed
+  whole.
 - A document with no words gets a warning, since it may be a scan that gave no text.
 - An import passes over files and folders whose names start with a dot, and drops a byte-order mark.
   It refuses the whole batch if that has no files, or has a link, a pipe or a file that isn't UTF-8.

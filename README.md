@@ -63,8 +63,8 @@ So the similarities are exact, but a match can be missed, which only means more 
 
 On four cores, importing 5,000 contracts of 5,000 words against 5,000 earlier ones takes about 4 s
 and 100 MB if they come from 200 templates. It takes 8 s if they all come from one, since that time
-grows with the number of pairs. The most memory that such a batch took was 1 GB, when its contracts
-shared their boilerplate and nothing else.
+grows with the number of pairs, and 16 s if each of those has 60 edits. The most memory that such a
+batch took was 1 GB, when its contracts shared their boilerplate and nothing else.
 
 ## What's proved and what's tested
 
@@ -79,6 +79,12 @@ The proofs are about calls that return, so they don't rule out a crash.
   by the proved comparison, and the program stops if the two differ.
 - Only tested: the quick counts for the candidates that lose, and the text of the line that shows a
   match.
+
+**Nothing that's withdrawn, or below the threshold, is offered.**
+- Proved, of every finding in a report: its match has the name of a reviewed document in the
+  catalog, any closer one has that of an unreviewed document, and the counts of both meet the
+  report's threshold.
+- Only tested: that this threshold is the one on the command line.
 
 **The match is the closest reviewed candidate.**
 - Proved, for the candidates and counts that the choice is given: the match is reviewed, isn't
@@ -114,6 +120,11 @@ a model that compares every pair, and by the built program on 4,000 contracts.
 - Only tested: the order of the printed lines, that a line which repeats is printed each time, the
   line numbers, the words around a passage, the printed notes of moves, and that a report covers each
   document that was asked for. One test rebuilds documents from their matches and the printed report.
+
+**Little that has been read is shown again.**
+- Proved: the words that a change removes and those that it adds neither start nor end alike.
+- Only tested: no run of 12 words is printed both as removed and as added. The changes aren't always
+  the shortest possible.
 
 **Only the named documents are marked.**
 - Proved, of every catalog that a command saves: only an import adds documents, and those start
