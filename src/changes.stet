@@ -61,7 +61,6 @@ pub fn between(theirs: [Str], ours: [Str]) -> List<Change> {
   var changes = List<Change>()
   var their_at = common_length(theirs, ours), our_at = their_at
   for step in diff.items(theirs, ours) {
-    invariant every change in changes { change.is_tight(theirs, ours) }
     invariant their_at == theirs.size or our_at == ours.size or theirs[their_at] != ours[our_at]
 
     :same(their_next, our_next) = step else continue

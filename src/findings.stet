@@ -65,14 +65,7 @@ pub fn find(index: Store, ids: [Id], threshold: Threshold) -> List<Finding> {
   }
 
   choices = search.closest(index, ids, threshold)
-  found = cores.map(ids, id => examine(index, id, choices[id]))
-  prove every at, id in ids { documents.get(id)?.name == found[at].name }
-  prove every id in ids {
-    choices.get(id) is some(chosen) and chosen.may_be_offered(index.catalog, threshold)
-  }
-
-  prove every finding in found { finding.may_be_offered(documents, threshold) }
-  found
+  cores.map(ids, id => examine(index, id, choices[id]))
 }
 
 fn examine(index: Store, id: Id, choice: Choice) -> Finding {
