@@ -48,6 +48,12 @@ A NAME is a document, a batch or a folder in one. `import` and `report` take `--
 0.7 by default, and `--json`, which prints a line for each document. The exit code is 1 for a
 failure and 2 for a wrong command line.
 
+## Limits
+
+- Words are split only at white space, so near copies in Chinese, Japanese or Thai may be missed.
+- Invisible characters, such as a zero-width space, are printed as they are. So a `-` word and a `+`
+  word can look alike.
+
 ## How it works
 
 Similarity is the share of two documents' five-word sequences that are in both (the Jaccard index).
