@@ -361,3 +361,33 @@ test "an empty document gets a warning, even if it has a match" with scenarios {
       """
   })
 }
+
+test "an undo names a later review that resembles the undone document" with scenarios {
+  with_index(() => {
+    run_all(["import jan jan", "review jan", "import feb feb", "review feb"])
+    expect run_command("ix review --undo jan") == CommandResult {
+      stdout: "check again: feb/lease resembles jan/lease (0.9009, 91 of 101 sequences)\n",
+      stderr: "unreviewed 2 documents\n",
+    }
+
+    expect output("list").ends_with("reviewed   feb/lease\nreviewed   feb/memo\n")
+  })
+}
+
+test "marking a document again doesn't change when it was marked" with scenarios {
+  with_index(() => {
+    terms =
+      "The Supplier shall deliver the goods to the Buyer and the Buyer shall pay for them in full"
+    for name in ["a", "c", "e"] { write_file("in/{name}.txt", "{terms} within sixty days.\n") }
+    write_file("in/b.txt", "{terms} within sixty weeks.\n")
+    write_file("in/d.txt", "Please sign both copies.\n")
+    run_all(["import jan in", "review jan/a.txt", "review jan"])
+    expect output("review --undo jan/e.txt") == ""
+    expect output("review --undo jan/a.txt").lines() == [
+      "check again: jan/b.txt resembles jan/a.txt (0.8888, 16 of 18 sequences)",
+      "check again: jan/c.txt resembles jan/a.txt (1.0000, 17 of 17 sequences, identical)",
+    ]
+
+    expect output("review --undo jan/a.txt --threshold 0.5") == ""
+  })
+}
