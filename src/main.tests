@@ -391,3 +391,113 @@ test "marking a document again doesn't change when it was marked" with scenarios
     expect output("review --undo jan/a.txt --threshold 0.5") == ""
   })
 }
+
+// A copy of a template, with some of its 100 words changed.
+data Contract { name: Text, template: Text, edits: List<Int> }
+
+// These are in the order of `list`. With one to four edits between them, two are 0.90, 0.81, 0.72
+// or 0.65 alike.
+const contracts: List<Contract> = [
+  Contract { name: "jan/a", template: "a", edits: [] },
+  Contract { name: "jan/b", template: "a", edits: [15] },
+  Contract { name: "jan/c", template: "a", edits: [15, 35] },
+  Contract { name: "jan/d", template: "b", edits: [] },
+  Contract { name: "feb/a", template: "a", edits: [55] },
+  Contract { name: "feb/b", template: "a", edits: [] },
+  Contract { name: "feb/c", template: "a", edits: [55, 75] },
+]
+
+// An index of those, from before marks had an order, in which jan and then feb/a were reviewed.
+const old_index = embed "old_index/"
+
+fn Contract.words(self) -> List<Text> {
+  List.filled_by(100, at => if @edits.has(at) { "edit" } else { "{@template}{at}" })
+}
+
+// Each edit that only one of them has changes five of their 96 sequences.
+fn Contract.shared_with(self, other: Contract) -> Int {
+  if @template != other.template { return 0 }
+  96 - 5 * (@edits + other.edits).count(at => @edits.has(at) != other.edits.has(at))
+}
+
+type Mark = absent | inherited | by_step(Int)
+
+fn Mark.may_follow(self, other: Mark) -> Bool {
+  match (self, other) {
+    (:absent, _) | (_, :absent) | (:inherited, :by_step(_)) => false
+    (_, :inherited) => true
+    (:by_step(ours), :by_step(theirs)) => ours > theirs
+  }
+}
+
+// What an undo should print, given each contract's mark before and after it.
+fn model_undo(before: [Mark], after: [Mark], percent: Int) -> Text {
+  var out = ""
+  for id, contract in contracts {
+    var closest = "", shared = 0
+    for other, mark in before {
+      if after[other] != :absent or not after[id].may_follow(mark) { continue }
+      if contract.shared_with(contracts[other]) > shared {
+        closest = contracts[other].name
+        shared = contract.shared_with(contracts[other])
+      }
+    }
+
+    total = 2 * 96 - shared
+    if shared * 100 < percent * total { continue }
+    fraction = "{shared / total}.{(shared * 10_000 / total % 10_000).zero_pad(4)}"
+    out.add("check again: {contract.name} resembles {closest} ({fraction}, {shared} of {total}")
+    out.add(if shared == total { " sequences, identical)\n" } else { " sequences)\n" })
+  }
+
+  out
+}
+
+type Pick = Int where 0 <= it < 7
+type Picks = List<Pick> where 1 <= it.size <= 4
+type Percent = Int where 60 <= it <= 100
+type Step = review(Picks) | undo(Picks, Percent?) | compact
+type Steps = List<Step> where it.size <= 10
+
+test "an undo lists what a plain model does, and changes only the named marks" (
+  starts_old: Bool,
+  steps: Steps,
+) with scenarios {
+  set_time_limit(120s)
+  with_index(() => {
+    var marks = List.filled(contracts.size, Mark.absent)
+    if starts_old {
+      for (name, contents) in old_index { write_file("ix/{name}", contents) }
+      for id in 0..5 { marks[id] = :inherited }
+    } else {
+      for contract in contracts { write_file("in/{contract.name}", contract.words().join(" ")) }
+      run_all(["import jan in/jan", "import feb in/feb"])
+    }
+
+    for at, step in steps {
+      match step {
+        :review(ids) => {
+          for id in ids {
+            if marks[id] == :absent { marks[id] = :by_step(at) }
+          }
+
+          expect output("review {ids.map(id => contracts[id].name).join(" ")}") == ""
+        }
+        :undo(ids, percent) => {
+          before = copy marks
+          for id in ids { marks[id] = :absent }
+          var command = "review --undo {ids.map(id => contracts[id].name).join(" ")}"
+          if percent is some(n) {
+            command.add(" --threshold {n / 100}.{(n % 100).zero_pad(2)}")
+          }
+
+          expect output(command) == model_undo(before, marks, percent else 70)
+        }
+        :compact => run_all(["compact"])
+      }
+
+      expect output("list").lines().map(line => line.starts_with("reviewed"))
+        == marks.map(mark => mark != :absent)
+    }
+  })
+}
