@@ -18,12 +18,23 @@ pub data Segment { number: Size, directory: Extent, document_count: Size }
 pub data Place { segment: Size, extent: Extent }
 
 // A withdrawn document has no place, so nothing can read its text.
-pub data Document { name: Text, place: Place?, is_reviewed: Bool = false }
+pub data Document {
+  name: Text,
+  place: Place?,
+  is_reviewed: Bool = false,
+  // Which `review` last made it reviewed, counting from 1. An undo leaves this as it is.
+  review_number: Size = 0,
+}
 
 pub type Status = unreviewed | reviewed | withdrawn
 
 pub fn Document.status(self) -> Status {
   if @place is none { :withdrawn } else if @is_reviewed { :reviewed } else { :unreviewed }
+}
+
+// Older indexes didn't number their marks, so any of those may have come before any other.
+pub fn Document.may_be_marked_after(self, other: Document) -> Bool {
+  @review_number > other.review_number or other.review_number == 0
 }
 
 pub type Catalog {
@@ -44,7 +55,12 @@ pub spec fn only_marks(
   is_reviewed: Bool,
 ) -> Bool {
   after.size == before.size and every id in 0..before.size {
-    after[id] == if ids.has(id) { Document { ..before[id], is_reviewed } } else { before[id] }
+    after[id]
+      == if ids.has(id) {
+        Document { ..before[id], is_reviewed, review_number: after[id].review_number }
+      } else {
+        before[id]
+      }
   }
 }
 
@@ -94,7 +110,25 @@ pub fn Catalog.set_reviewed(edit self, ids: [Id], is_reviewed: Bool) {
   claim only_marks(old @documents, @documents, ids, is_reviewed)
   claim @segments == old @segments
 
-  for id in ids { @documents[id].is_reviewed = is_reviewed }
+  // New marks come after all that were there, and not after each other. No other mark moves.
+  claim every id, before in old @documents {
+    if @documents[id].is_reviewed and not before.is_reviewed {
+      every other, earlier in old @documents {
+        is_new_too = @documents[other].is_reviewed and not earlier.is_reviewed
+        @documents[id].may_be_marked_after(@documents[other]) == not is_new_too
+          and not @documents[other].may_be_marked_after(@documents[id])
+      }
+    } else {
+      @documents[id].review_number == before.review_number
+    }
+  }
+
+  latest = @documents.map(document => document.review_number).max() else 0
+  for id in ids {
+    edit document = @documents[id]
+    if is_reviewed and not document.is_reviewed { document.review_number = latest + 1 }
+    document.is_reviewed = is_reviewed
+  }
 }
 
 pub fn Catalog.withdraw(edit self, ids: [Id]) {

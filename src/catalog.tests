@@ -28,6 +28,15 @@ test "reviewing a withdrawn document doesn't bring it back" {
     == [:reviewed, :withdrawn, :unreviewed]
 }
 
+test "a mark keeps its number until it's undone and made again" {
+  var catalog = sample()
+  catalog.set_reviewed([0, 1], true)
+  catalog.set_reviewed([1, 2], true)
+  catalog.set_reviewed([0, 2], false)
+  catalog.set_reviewed([0, 1], true)
+  expect catalog.documents[..4].map(document => document.review_number) == [3, 1, 2, 0]
+}
+
 test "a catalog reads back" (catalog: Catalog) {
   expect Catalog.decode(catalog.encode(), "catalog") == catalog
 }
