@@ -1,10 +1,9 @@
 # Notes
 
 ## Open questions
-- **Should `review --undo` reach the documents that leaned on it?** Here it doesn't. If A is marked
-  by mistake, and B is then reviewed from its differences alone, B stays reviewed once A's mark is
-  undone. It then hides words that nobody has read, even in A's report. The alternative is to record
-  which match each review relied on.
+- **Should an undo's list be recoverable?** It covers only what that command made unreviewed. So if
+  damage, a kill or lost output stops the list once the undo is saved, running the undo again lists
+  nothing. The catalog keeps each undone mark's place in the order, so a repeat could list them.
 - **Should an import pass over dot files without a word?** Here it does, for the sake of .DS_Store
   and .git, so a contract named ".NET licence.txt" is left out too. It could list or refuse them.
 - **Should `compact` check or repair an index?** Here it succeeds without reading a lone segment that
@@ -21,6 +20,7 @@
    reviewed.
 6. The match that I'm given is the closest of the reviewed candidates.
 7. If the index's files are damaged, I get an error and not a wrong answer.
+8. An undo names the later reviews that resemble what I undid, and changes no mark that I didn't name.
 
 ## Other rules
 - Only `review` makes a document reviewed, and all reviewers share that one mark.
@@ -49,6 +49,13 @@
   batch is in the index.
 - A name that stands for nothing refuses the whole command. `review` and `report` pass over a batch's
   withdrawn documents, and refuse a name that stands for no others.
+- Marking a document that's already reviewed doesn't change when it was marked. Marking it after an
+  undo does.
+- Marks from before the index kept their order come before all new ones. Of two such marks, undoing
+  either lists the other.
+- An undo lists each document once, in the order of `list`, with the closest undone document that was
+  marked before it. Ties go as for a match.
+- An undo is saved before its list is made, so it stands even if the list fails with exit code 1.
 - A withdrawal covers only the named documents, so a copy under another name can still be a match.
 - A withdrawn text stays on disk until `compact`, and its name stays in the list for good.
 - A damaged text fails each command that needs it, until its document is withdrawn.

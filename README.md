@@ -48,8 +48,17 @@ A NAME is a document, a batch or a folder in one. `import` and `report` take `--
 0.7 by default, and `--json`, which prints a line for each document. The exit code is 1 for a
 failure and 2 for a wrong command line.
 
+A document that was reviewed from its differences leans on its match. So `review --undo` lists each
+document that's still reviewed, if it resembles one that this command made unreviewed, and was marked
+by a later command than that one was. It takes `--threshold` too. The listed documents stay reviewed.
+
+    check again: february/bolt.txt resembles january/acme.txt (0.8380, 176 of 210 sequences)
+
 ## Limits
 
+- An undo's list goes one step. A document that leaned only on a listed one appears when you undo
+  that one.
+- Keep that list, since undoing the same documents again prints nothing.
 - Words are split only at white space, so near copies in Chinese, Japanese or Thai may be missed.
 - Invisible characters, such as a zero-width space, are printed as they are. So a `-` word and a `+`
   word can look alike.

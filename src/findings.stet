@@ -132,6 +132,22 @@ fn examine(index: Store, id: Id, choice: Choice) -> Finding {
   finding
 }
 
+// A document that's still reviewed, and the undone one that its review may have leaned on.
+pub data Recheck { name: Text, undone: Resemblance }
+
+// Returns what to check again, now that the reviews of these documents have been `undone`.
+pub fn find_rechecks(index: Store, undone: [Id], threshold: Threshold) -> List<Recheck> {
+  documents = index.catalog.documents
+  cores.map(search.leaning_on(index, undone, threshold), ((id, chosen)) => {
+    ours = Words.of(index.text(id))
+    theirs = Words.of(index.text(chosen.id))
+    Recheck {
+      name: documents[id].name,
+      undone: recount(documents[chosen.id].name, chosen, ours, theirs),
+    }
+  })
+}
+
 // The search's quick comparison is only tested, so whatever is reported is counted again from the
 // two texts, by the plain comparison that's proved.
 fn recount(name: Str, chosen: Candidate, ours: Words, theirs: Words) -> Resemblance {

@@ -10,6 +10,8 @@ import ./similarity { Threshold }
 import ./store { Store }
 import ./segment
 
+const default_threshold: Threshold = 0.7
+
 // Finds the reviewed document that each new one resembles, and shows the passages that differ.
 data Options {
   index: cli.File,  // the folder that holds the index
@@ -28,13 +30,14 @@ type Command =
   | compact                       // merge the segments, and erase withdrawn texts
 
 data Report {
-  threshold: Threshold = 0.7,  // the least similarity that a match may have
-  json: Bool,                  // print a line of JSON for each document
+  threshold: Threshold = default_threshold,  // the least similarity that a match may have
+  json: Bool,                                // print a line of JSON for each document
 }
 
 data Review {
-  undo: Bool,  // mark them as unreviewed
-}
+  undo: Bool,             // mark them as unreviewed, and list the later reviews that resemble them
+  threshold: Threshold?,  // the least similarity that --undo lists (default 0.7)
+} where undo or threshold is none, "--threshold needs --undo"
 
 type Names = List<Text> where it.size > 0
 type BatchName = Text where not it.is_empty() and not it.has('/'), "can't be empty or have a slash"
@@ -66,8 +69,8 @@ spec fn is_named(names: [Text], document: Document) -> Bool {
 spec fn status_after(command: Command, document: Document) -> Status {
   match command {
     _ if document.status() == :withdrawn => :withdrawn
-    :review(names, Review { undo: false }) if is_named(names, document) => :reviewed
-    :review(names, Review { undo: true }) if is_named(names, document) => :unreviewed
+    :review(names, Review { undo: false, .. }) if is_named(names, document) => :reviewed
+    :review(names, Review { undo: true, .. }) if is_named(names, document) => :unreviewed
     :withdraw(names) if is_named(names, document) => :withdrawn
     else => document.status()
   }
@@ -115,7 +118,11 @@ fn run(index: Path, command: Command) -> Text {
       opened = Store.open_to_read(index)
       report_on(opened, select(opened.catalog, names, allows_withdrawn: false), options)
     }
-    :review(names, options) => review(index, names, is_reviewed: not options.undo)
+    :review(names, options) => if options.undo {
+      undo_review(index, names, options.threshold else default_threshold)
+    } else {
+      review(index, names)
+    }
     :withdraw(names) => withdraw(index, names)
     :list => list_documents(Store.open_to_read(index))
     :show(name) => show_document(Store.open_to_read(index), name)
@@ -152,12 +159,24 @@ fn report_on(opened: Store, ids: [Id], options: Report) -> Text {
   report.write(findings.find(opened, ids, options.threshold), options.json)
 }
 
-fn review(index: Path, names: [Text], is_reviewed: Bool) -> Text {
+fn review(index: Path, names: [Text]) -> Text {
   var opened = Store.open_to_change(index)
   ids = select(opened.catalog, names, allows_withdrawn: false)
-  opened.set_reviewed(ids, is_reviewed)
-  log_count(if is_reviewed { "reviewed" } else { "unreviewed" }, ids.size)
+  opened.set_reviewed(ids, true)
+  log_count("reviewed", ids.size)
   ""
+}
+
+fn undo_review(index: Path, names: [Text], threshold: Threshold) -> Text {
+  // The undo stands even if the list then fails.
+  claim before findings.find_rechecks(_, _, _) { store.save_catalog returned _ }
+
+  var opened = Store.open_to_change(index)
+  ids = select(opened.catalog, names, allows_withdrawn: false)
+  undone = ids.filter(id => opened.catalog.status(id) == :reviewed)
+  opened.set_reviewed(ids, false)
+  log_count("unreviewed", ids.size)
+  report.write_rechecks(findings.find_rechecks(opened, undone, threshold))
 }
 
 fn withdraw(index: Path, names: [Text]) -> Text {

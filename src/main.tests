@@ -392,6 +392,76 @@ test "marking a document again doesn't change when it was marked" with scenarios
   })
 }
 
+test "an undo's list has a threshold, which a plain review refuses" with scenarios {
+  with_index(() => {
+    run_all(["import jan jan", "import feb feb"])
+    expect run_command("ix review jan --threshold 0.7").exit_code == 2
+    expect run_command("ix review --undo jan --threshold 0").exit_code == 2
+    run_all(["review jan", "review feb"])
+    (threshold, count) = each(("0.9009", 1), ("0.901", 0))
+    expect output("review --undo jan --threshold {threshold}").lines().size == count
+  })
+}
+
+test "an undo's list names no withdrawn document, on either side" with scenarios {
+  with_index(() => {
+    run_all(["import jan jan", "review jan", "import feb feb", "review feb"])
+    run_all(["withdraw {each("jan", "feb")}/lease"])
+    expect output("review --undo jan") == ""
+  })
+}
+
+test "old marks come before new ones, and in either order among themselves" with scenarios {
+  with_index(() => {
+    for (name, contents) in old_index { write_file("ix/{name}", contents) }
+    run_all(["review jan feb"])
+    expect output("review --undo feb/b") == ""
+    expect output("review --undo feb/a --threshold 0.9").lines() == [
+      "check again: jan/a resembles feb/a (0.9009, 91 of 101 sequences)",
+      "check again: feb/c resembles feb/a (0.9009, 91 of 101 sequences)",
+    ]
+  })
+}
+
+test "a name in an undo's list can't send codes to the terminal" with scenarios {
+  with_index(() => {
+    write_file("odd/a\u{1b}[8m\n", "words")
+    run_all(["import x odd", "review x", "import y odd", "review y"])
+    name = "a\u{fffd}[8m\u{fffd}"
+    expect output("review --undo x")
+      == "check again: y/{name} resembles x/{name} (1.0000, 1 of 1 sequences, identical)\n"
+  })
+}
+
+test "whatever fails, an undo is whole or isn't made" with scenarios {
+  with_index(() => {
+    run_all(["import jan jan", "review jan", "import feb feb", "review feb"])
+    check_all_or_nothing("ix review --undo jan", reads: ["ix list"])
+  })
+}
+
+test "an undo and a review at once act as if one ran after the other" with scenarios {
+  with_index(() => {
+    run_all(["import jan jan", "review jan", "import feb feb"])
+    check_concurrent("ix review --undo jan", "ix review jan feb", reads: ["ix list"])
+  })
+}
+
+test "an undo stands when damage fails its list" with scenarios {
+  with_index(() => {
+    run_all(["import jan jan", "review jan", "import feb feb", "review feb"])
+    write_file("ix/segment-{each(1, 2)}", "ruined\n")
+    ran = run_command("ix review --undo jan")
+    expect ran.exit_code == 1 and ran.stdout == "" and ran.stderr.contains("is damaged")
+    expect output("list").lines() == [
+      "unreviewed jan/lease",
+      "unreviewed jan/sub/loan",
+      "reviewed   feb/lease",
+      "reviewed   feb/memo",
+    ]
+  })
+}
+
 // A copy of a template, with some of its 100 words changed.
 data Contract { name: Text, template: Text, edits: List<Int> }
 

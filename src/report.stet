@@ -1,7 +1,7 @@
 // Writes findings, for people or for other programs.
 import json
 import printf
-import ./findings { Finding, Resemblance }
+import ./findings { Finding, Recheck, Resemblance }
 import ./passages { Part, Passage }
 import ./words { Words }
 
@@ -93,6 +93,15 @@ fn as_text(finding: Finding) -> Text {
 
   if finding.passages is some(differing) {
     for passage in differing { add_passage(edit out, passage) }
+  }
+
+  out
+}
+
+pub fn write_rechecks(rechecks: [Recheck]) -> Text {
+  var out = ""
+  for recheck in rechecks {
+    add_line(edit out, "check again: {recheck.name} resembles {describe(recheck.undone)}")
   }
 
   out

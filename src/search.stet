@@ -23,7 +23,7 @@ pub fn closest(index: Store, ids: [Id], threshold: Threshold) -> Map<Id, Choice>
     every _, chosen in result { chosen.may_be_offered(index.catalog, threshold) }
   }
 
-  plan = make_plan(index, ids)
+  plan = make_plan(index, ids, _ => true)
   choices = cores.map(plan.families, family => plan.search_family(index, family, threshold))
   prove every pairs in choices {
     every pair in pairs { pair.1.may_be_offered(index.catalog, threshold) }
@@ -34,7 +34,75 @@ pub fn closest(index: Store, ids: [Id], threshold: Threshold) -> Map<Id, Choice>
   Map.of_pairs(all)
 }
 
-fn make_plan(index: Store, ids: [Id]) -> Plan {
+// Returns, in order, each reviewed document that may have leaned on one of those whose reviews have
+// just been `undone`, and the closest of them.
+pub fn leaning_on(index: Store, undone: [Id], threshold: Threshold) -> List<(Id, Candidate)> {
+  claim if succeeds {
+    every pair in result { may_have_leaned(index.catalog, pair.0, pair.1, threshold) }
+  }
+
+  documents = index.catalog.documents
+  first = undone.min_by(id => documents[id].review_number) else return []
+  is_later = documents.map(
+    document => document.status() == :reviewed and document.may_be_marked_after(documents[first])
+  )
+  if not is_later.has(true) { return [] }
+
+  // Searching from the undone documents reads only the texts that share a key with them.
+  undone_set = Set.of(undone)
+  var plan = make_plan(index, undone, id => is_later[id] or undone_set.has(id))
+
+  // The roles are then swapped, so that the undone documents are the later ones' candidates.
+  var later_buckets = List.filled(documents.size, List<Size>())
+  for at, edit bucket in plan.buckets {
+    for id in bucket {
+      if is_later[id] { later_buckets[id].push(at) }
+    }
+
+    bucket.retain(id => undone_set.has(id))
+  }
+
+  found = cores.map(plan.families, family => {
+    later =
+      family.members.filter(id => is_later[id]).map(id => Target { id, buckets: later_buckets[id] })
+    plan.leaning_in_family(index, family, later, threshold)
+  })
+
+  found.flat_map(pairs => copy pairs).sorted_by(pair => pair.0)
+}
+
+pub spec fn may_have_leaned(
+  contents: Catalog,
+  id: Id,
+  undone: Candidate,
+  threshold: Threshold,
+) -> Bool {
+  contents.documents.get(id) is some(document)
+    and document.status() == :reviewed
+    and undone.may_underlie(contents, id, threshold)
+}
+
+fn Plan.leaning_in_family(
+  self,
+  index: Store,
+  family: Family,
+  later: [Target],
+  threshold: Threshold,
+) -> List<(Id, Candidate)> {
+  if later.is_empty() { return [] }
+  members = families.profile_members(index, family)
+  choices = parallel.map(later, target => {
+    (
+      target.id,
+      choice.choose_undone(index.catalog, target.id, @compare(target, members), threshold),
+    )
+  })
+
+  choices.filter_map(((id, chosen)) => (id, try chosen))
+}
+
+// The buckets have only the documents that are wanted, which have to include `ids`.
+fn make_plan(index: Store, ids: [Id], is_wanted: fn(Id) -> Bool) -> Plan {
   keys_by_target = cores.map(ids, id => index.keys(id))
   keys = Set.of(keys_by_target.flat_map(own => copy own).sorted())
   targets = List.filled_by(ids.size, at => Target {
@@ -44,7 +112,9 @@ fn make_plan(index: Store, ids: [Id]) -> Plan {
     ),
   })
 
-  Plan.of(index.documents_by_key(keys.keys()), targets, index.catalog.documents.size)
+  var buckets = index.documents_by_key(keys.keys())
+  for edit bucket in buckets { bucket.retain(id => is_wanted(id)) }
+  Plan.of(buckets, targets, index.catalog.documents.size)
 }
 
 spec fn is_placed(members: [Id], positions: [Size], id: Int) -> Bool {

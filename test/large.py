@@ -85,3 +85,15 @@ for name in reviewed:
 run("compact")
 assert sorted(os.listdir("index")) == ["catalog", "segment-3"]
 assert run("report", "new", "--json") == report
+
+# Each new document was reviewed from its match, so undoing the old batch lists it with that match.
+run("review", "new")
+rechecks = run("review", "--undo", "old").decode().splitlines()
+assert len(rechecks) == len(findings)
+for line, finding in zip(rechecks, findings):
+    match = finding["reviewed_match"]
+    assert line == (
+        f"check again: {finding['name']} resembles {match['name']} ({match['similarity']:.4f}, "
+        f"{match['shared_sequences']} of {match['total_sequences']} sequences"
+        f"{', identical' if match['is_identical'] else ''})"
+    )
