@@ -42,11 +42,37 @@ test "imported documents are listed and kept" with scenarios {
   with_index(() => {
     write_file("jan/.DS_Store", [0xff])
     write_file("jan/.git/config", [0xff])
-    expect run_command("ix import jan jan").stderr == "imported 2 documents\n"
+    expect run_command("ix import jan jan").stderr
+      == "skipped: .DS_Store\nskipped: .git/\nimported 2 documents\n"
     remove_file("jan/lease")
     expect output("list") == "unreviewed jan/lease\nunreviewed jan/sub/loan\n"
     expect output("show jan/lease") == prose("a", 10)
     expect run_command("ix show jan") == refusal("no document is named jan")
+  })
+}
+
+test "an import names what it skips, and so does its repeat" with scenarios {
+  with_index(() => {
+    for name in ["a.txt", ".NET licence.txt", "legal/.git/config", "legal/.git/.keep"] {
+      write_file("in/{name}", "You may not sell it.")
+    }
+
+    for outcome in ["imported 1 document", "this batch had already been imported"] {
+      expect run_command("ix import jan in") == CommandResult {
+        stdout: "jan/a.txt\n  no reviewed match: 5 words to read\n",
+        stderr: "skipped: .NET licence.txt\nskipped: legal/.git/\n{outcome}\n",
+      }
+    }
+  })
+}
+
+test "a batch of dot files alone is refused, and they're named safely" with scenarios {
+  with_index(() => {
+    write_file("in/.a\u{1b}[8m\nb", "words")
+    expect run_command("ix import jan in") == CommandResult {
+      exit_code: 1,
+      stderr: "skipped: .a\u{fffd}[8m\u{fffd}b\nneardup: the batch's folder has no documents\n",
+    }
   })
 }
 
