@@ -76,6 +76,36 @@ test "a batch of dot files alone is refused, and they're named safely" with scen
   })
 }
 
+// Some of these sort before a slash and some after it.
+const folder_names: List<Text> = ["a", "a.b", ".git", "..old"]
+const file_names: List<Text> = ["a.txt", "z.", ".git-log", ".gitignore"]
+
+type NamePick = Int where 0 <= it < 4
+data DrawnFile { folders: List<NamePick>, name: NamePick } where folders.size <= 3
+
+test "each file is in the batch, or it or its folder is named as skipped" (files: List<DrawnFile>)
+    with scenarios {
+  with_index(() => {
+    write_file("in/first", "words")
+    var kept = Set<Text>(), skipped = Set<Text>()
+    kept.add("first")
+    for file in files {
+      names = file.folders.map(at => "{folder_names[at]}/") + [file_names[file.name]]
+      write_file("in/{names.join("")}", "words")
+      if names.find_where(name => name.starts_with(".")) is some(at) {
+        skipped.add(names[..at + 1].join(""))
+      } else {
+        kept.add(names.join(""))
+      }
+    }
+
+    notes = skipped.keys().sorted_by(path => path.trim_suffix("/")).map(path => "skipped: {path}\n")
+    expect run_command("ix import x in").stderr
+      == notes.join("") + "imported {kept.size.with_noun("document", "documents")}\n"
+    expect output("list") == kept.keys().sorted().map(path => "unreviewed x/{path}\n").join("")
+  })
+}
+
 test "a batch is imported once, and its name can't be used for another" with scenarios {
   with_index(() => {
     run_all(["import jan jan"])
