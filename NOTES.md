@@ -4,8 +4,6 @@
 - **Should an undo's list be recoverable?** It covers only what that command made unreviewed. So if
   damage, a kill or lost output stops the list once the undo is saved, running the undo again lists
   nothing. The catalog keeps each undone mark's place in the order, so a repeat could list them.
-- **Should an import pass over dot files without a word?** Here it does, for the sake of .DS_Store
-  and .git, so a contract named ".NET licence.txt" is left out too. It could list or refuse them.
 - **Should `compact` check or repair an index?** Here it succeeds without reading a lone segment that
   has nothing withdrawn, even a damaged one. It rebuilds damaged keys only after another import or a
   withdrawal. It could rewrite the segment every time.
@@ -21,6 +19,8 @@
 6. The match that I'm given is the closest of the reviewed candidates.
 7. If the index's files are damaged, I get an error and not a wrong answer.
 8. An undo names the later reviews that resemble what I undid, and changes no mark that I didn't name.
+9. When an import succeeds, every file in its folder is in the batch, or it or its folder is named as
+   skipped.
 
 ## Other rules
 - Only `review` makes a document reviewed, and all reviewers share that one mark.
@@ -43,6 +43,8 @@
 - A document with no words gets a warning, since it may be a scan that gave no text.
 - An import passes over files and folders whose names start with a dot, and drops a byte-order mark.
   It refuses the whole batch if that has no files, or has a link, a pipe or a file that isn't UTF-8.
+- Skipped names come in the order of their paths, not counting a folder's final slash. They're given
+  even if the batch is a repeat, or is then refused.
 - A batch's name can't have a slash, and is used once. Importing the same contents under it again
   only repeats the report, and other contents are refused.
 - An import is committed before its report is made. So if it fails after it says "imported", the

@@ -48,6 +48,9 @@ A NAME is a document, a batch or a folder in one. `import` and `report` take `--
 0.7 by default, and `--json`, which prints a line for each document. The exit code is 1 for a
 failure and 2 for a wrong command line.
 
+`import` passes over files and folders whose names start with a dot, and names each on standard
+error, as in `skipped: .NET licence.txt` or `skipped: legal/.git/`.
+
 A document that was reviewed from its differences leans on its match. So `review --undo` lists each
 document that's still reviewed, if it resembles one that this command made unreviewed, and was marked
 by a later command than that one was. It takes `--threshold` too. The listed documents stay reviewed.

@@ -2,6 +2,7 @@
 import cores
 import error
 import io
+import printf
 import sha256
 import ./catalog { Digest }
 import ./minhash
@@ -27,6 +28,10 @@ pub fn each_document<E>(folder: Path, handle: fn(Incoming) fails E) -> Digest {
 
 fn list_files(folder: Path) -> List<io.WalkEntry> {
   var files = io.walk(folder, enter: below => not is_hidden(below))
+  for entry in files {
+    if is_hidden(entry.name) { log_skipped(entry) }
+  }
+
   files.retain(entry => entry.stat.kind is not :folder and not is_hidden(entry.name))
 
   // Passing over a link would leave a contract unread, with nobody the wiser.
@@ -39,6 +44,12 @@ fn list_files(folder: Path) -> List<io.WalkEntry> {
 }
 
 fn is_hidden(path: Str) -> Bool { path.split('/').any(name => name.starts_with(".")) }
+
+// Most dot files are litter, such as .DS_Store, but one may be a contract.
+fn log_skipped(entry: io.WalkEntry) {
+  slash = if entry.stat.kind is :folder { "/" } else { "" }
+  io.print_error("skipped: {printf.replace_control_chars(entry.name)}{slash}")
+}
 
 fn read_document(file: io.WalkEntry) -> Incoming {
   claim if succeeds { result.keys == minhash.text_keys(result.text) }

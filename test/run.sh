@@ -16,3 +16,9 @@ for batch in linked piped; do
   if "$PROGRAM" index import $batch $batch 2> err; then exit 1; fi
   grep -q "isn't an ordinary file" err
 done
+
+# With a dot, they're only skipped.
+ln -s ../linked jan/.link
+mkfifo jan/.pipe
+"$PROGRAM" index import dotted jan 2> err
+printf 'skipped: .link\nskipped: .pipe\nimported 1 document\n' | cmp - err
