@@ -361,6 +361,16 @@ test "an index whose documents are all withdrawn can be compacted and used" with
   })
 }
 
+test "compacting fails on a ruined text, even with nothing to merge or erase" with scenarios {
+  with_index(() => {
+    run_all(["import jan jan"])
+    write_file("ix/segment-1", "ruined\n")
+    ran = run_command("ix compact")
+    expect ran.exit_code == 1 and ran.stdout == ""
+    expect ran.stderr.contains("is damaged") and ran.stderr.contains("jan/lease")
+  })
+}
+
 test "whatever fails, compacting loses nothing" with scenarios {
   with_index(() => {
     run_all(["import jan jan", "import feb feb", "review jan", "withdraw jan/sub"])
