@@ -371,6 +371,61 @@ test "compacting fails on a ruined text, even with nothing to merge or erase" wi
   })
 }
 
+type Damage = flip(u16) | cut(u16) | remove
+
+fn Damage.apply(self, path: Str) {
+  var saved = read_file_bytes(path) else panic("the index has that file")
+  match self {
+    :flip(position) => saved[Int(position) * 37 % saved.size] ^= 4
+    :cut(position) => saved.truncate(Int(position) * 37 % saved.size)
+    :remove => return remove_file(path)
+  }
+
+  write_file(path, saved)
+}
+
+// What follows the import of jan, and the segment that then holds what's left of it.
+table History   | commands: Str                       | segment: Str {
+  alone         | "review jan"                        | "ix/segment-1"
+  with_another  | "import feb feb"                    | "ix/segment-1"
+  merged        | "import feb feb,review jan,compact" | "ix/segment-3"
+  one_withdrawn | "withdraw jan/lease"                | "ix/segment-1"
+  all_erased    | "withdraw jan,compact"              | "ix/segment-2"
+}
+
+fn index_files() -> List<List<u8>?> {
+  [read_file_bytes("ix/catalog")] + List.filled_by(5, n => read_file_bytes("ix/segment-{n}"))
+}
+
+test "compacting a damaged index mends it, or if a text is lost, fails and changes nothing" (
+  history: History,
+  damage: Damage,
+) with scenarios {
+  set_time_limit(120s)
+  with_index(() => {
+    run_all(["import jan jan"])
+    run_all(history.commands.split(',').list())
+    names = output("list")
+      .lines()
+      .filter(line => not line.starts_with("withdrawn"))
+      .map(line => copy line["unreviewed ".size..])
+    texts = names.map(name => run_command("ix show {name}"))
+    reports = names.map(name => output("report {name}"))
+
+    damage.apply(history.segment)
+    if names.map(name => run_command("ix show {name}")) == texts {
+      expect run_command("ix compact") == CommandResult {}
+      expect names.map(name => run_command("ix show {name}")) == texts
+      expect names.map(name => output("report {name}")) == reports
+      run_all(["import again jan"])
+    } else {
+      damaged = index_files()
+      expect run_command("ix compact").exit_code == 1
+      expect index_files() == damaged
+    }
+  })
+}
+
 test "whatever fails, compacting loses nothing" with scenarios {
   with_index(() => {
     run_all(["import jan jan", "import feb feb", "review jan", "withdraw jan/sub"])
