@@ -4,9 +4,6 @@
 - **Should an undo's list be recoverable?** It covers only what that command made unreviewed. So if
   damage, a kill or lost output stops the list once the undo is saved, running the undo again lists
   nothing. The catalog keeps each undone mark's place in the order, so a repeat could list them.
-- **Should `compact` check or repair an index?** Here it succeeds without reading a lone segment that
-  has nothing withdrawn, even a damaged one. It rebuilds damaged keys only after another import or a
-  withdrawal. It could rewrite the segment every time.
 
 ## Rules that must always hold
 1. A similarity that I'm shown is an exact count of the word sequences that the two documents
@@ -21,6 +18,7 @@
 8. An undo names the later reviews that resemble what I undid, and changes no mark that I didn't name.
 9. When an import succeeds, every file in its folder is in the batch, or it or its folder is named as
    skipped.
+10. When `compact` succeeds, every remaining document can be shown and reported on.
 
 ## Other rules
 - Only `review` makes a document reviewed, and all reviewers share that one mark.
@@ -61,5 +59,8 @@
 - A withdrawal covers only the named documents, so a copy under another name can still be a match.
 - A withdrawn text stays on disk until `compact`, and its name stays in the list for good.
 - A damaged text fails each command that needs it, until its document is withdrawn.
+- `compact` needs every remaining text, even with nothing to merge or erase. If one is damaged or
+  missing, it names the failure, exits with 1 and leaves the index as it was. It rebuilds damaged keys
+  without a word.
 - A command that changes the index waits for the others, and they wait for it.
 - Control characters are shown as U+FFFD, except in JSON, and by `show` to a file or a pipe.

@@ -42,7 +42,7 @@ document has, and `<` and `>` a passage that was moved.
 | `review NAME…` | Marks documents as reviewed, or with `--undo` as unreviewed |
 | `withdraw NAME…` | Takes documents out of use for good |
 | `list`, `show NAME` | Lists the documents with their status, or prints one |
-| `compact` | Merges the segments, and erases the texts of withdrawn documents |
+| `compact` | Merges the segments, erases withdrawn texts and rebuilds damaged keys. It fails if a remaining text is damaged or missing |
 
 A NAME is a document, a batch or a folder in one. `import` and `report` take `--threshold`, which is
 0.7 by default, and `--json`, which prints a line for each document. The exit code is 1 for a

@@ -139,7 +139,7 @@ pub fn Catalog.withdraw(edit self, ids: [Id]) {
   for id in ids { @documents[id].place = none }
 }
 
-// Whether compacting would gain nothing.
+// Whether there's nothing to merge or erase.
 pub fn Catalog.is_compact(self) -> Bool {
   @segments.size <= 1
     and @segments.sum(sealed => sealed.document_count)

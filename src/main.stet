@@ -27,7 +27,7 @@ type Command =
   | withdraw(names: Names)        // never offer these documents or batches again
   | list                          // list the documents, and the status of each
   | show(name: Text)              // print a document's text
-  | compact                       // merge the segments, and erase withdrawn texts
+  | compact                       // check and merge the segments, and erase withdrawn texts
 
 data Report {
   threshold: Threshold = default_threshold,  // the least similarity that a match may have

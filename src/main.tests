@@ -426,6 +426,25 @@ test "compacting a damaged index mends it, or if a text is lost, fails and chang
   })
 }
 
+test "compacting doesn't rewrite a sound index that has nothing to merge or erase" with scenarios {
+  with_index(() => {
+    run_all(["import jan jan"])
+    before = index_files()
+    run_all(["compact"])
+    expect index_files() == before
+  })
+}
+
+test "whatever fails, damaged keys are rebuilt whole or not at all" with scenarios {
+  with_index(() => {
+    reported = output("import jan jan")
+    write_file("ix/segment-1", prose("a", 10) + prose("b", 10))
+    check_all_or_nothing("ix compact", reads: ["ix show jan/lease", "ix report jan"])
+    run_all(["compact"])
+    expect output("report jan") == reported
+  })
+}
+
 test "whatever fails, compacting loses nothing" with scenarios {
   with_index(() => {
     run_all(["import jan jan", "import feb feb", "review jan", "withdraw jan/sub"])

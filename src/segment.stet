@@ -150,6 +150,13 @@ pub fn read_text(file: io.File, extent: Extent) -> Text {
   read_part(file, extent).into_text() else fail Damaged { file: file.name }
 }
 
+// Fails if any part that a join might read is damaged.
+pub fn check_keys(file: io.File, directory: Extent) {
+  for entry in read_record<Directory>(file, directory).blocks {
+    _ = read_record<Block>(file, entry.extent)
+  }
+}
+
 // For each of `keys`, adds the documents that have it to the bucket at the same position.
 pub fn join(file: io.File, directory: Extent, keys: [Int], edit buckets: List<List<Size>>) {
   require buckets.size == keys.size, every at in 1..keys.size { keys[at - 1] < keys[at] }

@@ -63,3 +63,12 @@ test "damage to any byte is noticed, and so is a cut" (position: u8, is_cut: Boo
     expect joined(directory, [7]) fails Damaged { .. }
   }
 }
+
+test "a check of the keys notices damage in every block" {
+  directory = seal("segment", _ => List.filled_by(1025, at => Posting { key: at, document: at }))
+  expect check_keys(io.open("segment"), directory) succeeds
+
+  extent = read_record<Directory>(io.open("segment"), directory).blocks[each(0..3)].extent
+  Fs.files["segment"][extent.at + extent.size - 1] ^= 1
+  expect check_keys(io.open("segment"), directory) fails Damaged { .. }
+}

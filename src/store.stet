@@ -181,17 +181,25 @@ pub fn Store.withdraw(edit self, ids: [Id]) {
 }
 
 // Rewrites the index as one segment, which leaves out the withdrawn documents' texts and keys.
+// Its keys are made afresh from the texts, so this mends damaged ones.
 pub fn Store.compact(edit self) {
   // The old segments stay until the new one has been sealed and committed.
   claim before save_catalog(_, _) { segment.seal returned _ }
   claim before Store.remove_garbage(_) { save_catalog returned _ }
   claim never uses files except [files.read, segment.seal, save_catalog, Store.remove_garbage]
 
-  if @catalog.is_compact() { return }
+  // It succeeds only if every remaining text could be read, and until then it saves nothing.
+  claim if succeeds { has_read_all(old @catalog.documents) }
+  claim before save_catalog(_, _) { has_read_all(old @catalog.documents) }
 
   remaining = List<Id>
     .filled_by(@catalog.documents.size, id => id)
     .filter(id => @catalog.status(id) != :withdrawn)
+  if @catalog.is_compact() and @has_sound_keys() {
+    for id in remaining { _ = @text(id) }
+    return
+  }
+
   var extents = Map<Id, Extent>()
   directory = segment.seal(@segment_path(@catalog.next_segment), add_text => {
     var postings = List<Posting>()
@@ -208,4 +216,23 @@ pub fn Store.compact(edit self) {
   @catalog.replace_segments(extents, directory)
   save_catalog(@folder, @catalog)
   @remove_garbage()
+}
+
+spec fn has_read_all(documents: [Document]) -> Bool {
+  every id, document in documents {
+    if document.status() != :withdrawn {
+      any Store.text(_, asked) returned _ { asked == id }
+    }
+  }
+}
+
+// Whatever keeps the keys from being read, a rewrite either mends it or fails too.
+fn Store.has_sound_keys(self) -> Bool {
+  for sealed in @catalog.segments {
+    segment.check_keys(io.open(@segment_path(sealed.number)), sealed.directory) catch _ {
+      return false
+    }
+  }
+
+  true
 }
