@@ -135,17 +135,48 @@ fn examine(index: Store, id: Id, choice: Choice) -> Finding {
 // A document that's still reviewed, and the undone one that its review may have leaned on.
 pub data Recheck { name: Text, undone: Resemblance }
 
+spec fn Recheck.describes(self, documents: [Document], id: Id, chosen: Candidate) -> Bool {
+  documents.get(id)?.name == @name
+    and documents.get(chosen.id) is some(earlier)
+    and @undone.describes(earlier.name, chosen)
+}
+
 // Returns what to check again, now that the reviews of these documents have been `undone`.
 pub fn find_rechecks(index: Store, undone: [Id], threshold: Threshold) -> List<Recheck> {
-  documents = index.catalog.documents
-  cores.map(search.leaning_on(index, undone, threshold), ((id, chosen)) => {
-    ours = Words.of(index.text(id))
-    theirs = Words.of(index.text(chosen.id))
-    Recheck {
-      name: documents[id].name,
-      undone: recount(documents[chosen.id].name, chosen, ours, theirs),
+  // Each names a reviewed document, and an undone one that was marked earlier and is close enough.
+  claim if succeeds {
+    every found in result {
+      any pair: (Id, Candidate) {
+        found.describes(index.catalog.documents, pair.0, pair.1)
+          and search.may_have_leaned(index.catalog, pair, undone, threshold)
+      }
     }
-  })
+  }
+
+  pairs = search.leaning_on(index, undone, threshold)
+  cores.map(pairs, ((id, chosen)) => Recheck.of(index, id, chosen))
+}
+
+fn Recheck.of(index: Store, id: Id, chosen: Candidate) -> Recheck {
+  claim if succeeds { result.describes(index.catalog.documents, id, chosen) }
+  claim if succeeds {
+    any Store.text(_, our_id) returned our_text {
+      any Store.text(_, their_id) returned their_text {
+        our_id == id
+          and their_id == chosen.id
+          and result.undone
+            == recount(result.undone.name, chosen, Words.of(our_text), Words.of(their_text))
+      }
+    }
+  }
+
+  documents = index.catalog.documents
+  ours = Words.of(index.text(id))
+  theirs = Words.of(index.text(chosen.id))
+  Recheck {
+    name: documents[id].name,
+    undone: recount(documents[chosen.id].name, chosen, ours, theirs),
+  }
 }
 
 // The search's quick comparison is only tested, so whatever is reported is counted again from the

@@ -168,8 +168,18 @@ fn review(index: Path, names: [Text]) -> Text {
 }
 
 fn undo_review(index: Path, names: [Text], threshold: Threshold) -> Text {
-  // The undo stands even if the list then fails.
-  claim before findings.find_rechecks(_, _, _) { store.save_catalog returned _ }
+  // The list is for just the documents that were reviewed, and the undo stands even if it fails.
+  claim before findings.find_rechecks(_, asked, _) {
+    store.save_catalog returned _ and last store.load_catalog returned loaded and every id: Id {
+      asked.has(id) == (is_selected(loaded, names, false, id) and loaded.status(id) == :reviewed)
+    }
+  }
+
+  claim if succeeds {
+    any findings.find_rechecks(_, _, least) returned found {
+      least == threshold and result == report.write_rechecks(found)
+    }
+  }
 
   var opened = Store.open_to_change(index)
   ids = select(opened.catalog, names, allows_withdrawn: false)

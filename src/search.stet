@@ -34,11 +34,24 @@ pub fn closest(index: Store, ids: [Id], threshold: Threshold) -> Map<Id, Choice>
   Map.of_pairs(all)
 }
 
+// The first of the pair is still reviewed, and its review may rest on the second, which is undone.
+pub spec fn may_have_leaned(
+  contents: Catalog,
+  pair: (Id, Candidate),
+  undone: [Id],
+  threshold: Threshold,
+) -> Bool {
+  contents.documents.get(pair.0) is some(document)
+    and document.status() == :reviewed
+    and undone.has(pair.1.id)
+    and pair.1.may_underlie(contents, pair.0, threshold)
+}
+
 // Returns, in order, each reviewed document that may have leaned on one of those whose reviews have
 // just been `undone`, and the closest of them.
 pub fn leaning_on(index: Store, undone: [Id], threshold: Threshold) -> List<(Id, Candidate)> {
   claim if succeeds {
-    every pair in result { may_have_leaned(index.catalog, pair.0, pair.1, threshold) }
+    every pair in result { may_have_leaned(index.catalog, pair, undone, threshold) }
   }
 
   documents = index.catalog.documents
@@ -51,51 +64,71 @@ pub fn leaning_on(index: Store, undone: [Id], threshold: Threshold) -> List<(Id,
   // Searching from the undone documents reads only the texts that share a key with them.
   undone_set = Set.of(undone)
   var plan = make_plan(index, undone, id => is_later[id] or undone_set.has(id))
+  later_buckets = plan.keep_as_candidates(undone_set)
+  plan.find_leaning(index, later_buckets, threshold).sorted_by(pair => pair.0)
+}
 
-  // The roles are then swapped, so that the undone documents are the later ones' candidates.
-  var later_buckets = List.filled(documents.size, List<Size>())
-  for at, edit bucket in plan.buckets {
-    for id in bucket {
-      if is_later[id] { later_buckets[id].push(at) }
+fn Plan.find_leaning(
+  self,
+  index: Store,
+  later_buckets: [List<Size>],
+  threshold: Threshold,
+) -> List<(Id, Candidate)> {
+  claim if succeeds {
+    every pair in result {
+      may_have_leaned(index.catalog, pair, @candidates(), threshold)
     }
-
-    bucket.retain(id => undone_set.has(id))
   }
 
-  found = cores.map(plan.families, family => {
-    later =
-      family.members.filter(id => is_later[id]).map(id => Target { id, buckets: later_buckets[id] })
-    plan.leaning_in_family(index, family, later, threshold)
-  })
+  found =
+    cores.map(@families, family => @leaning_in_family(index, family, later_buckets, threshold))
+  prove every pairs in found {
+    every pair in pairs {
+      may_have_leaned(index.catalog, pair, @candidates(), threshold)
+    }
+  }
 
-  found.flat_map(pairs => copy pairs).sorted_by(pair => pair.0)
+  found.flat_map(pairs => copy pairs)
 }
 
-pub spec fn may_have_leaned(
-  contents: Catalog,
-  id: Id,
-  undone: Candidate,
-  threshold: Threshold,
-) -> Bool {
-  contents.documents.get(id) is some(document)
-    and document.status() == :reviewed
-    and undone.may_underlie(contents, id, threshold)
+spec fn Plan.candidates(self) -> [Id] { @buckets.flat_map(bucket => bucket) }
+
+// Takes all other documents out of the buckets. Returns, by id, the buckets that each was in.
+fn Plan.keep_as_candidates(edit self, kept: Set<Id>) -> List<List<Size>> {
+  claim every id in @candidates() { kept.has(id) }
+
+  var taken_from = List.filled(@positions.size, List<Size>())
+  for at, edit bucket in @buckets {
+    for id in bucket {
+      if not kept.has(id) { taken_from[id].push(at) }
+    }
+
+    bucket.retain(id => kept.has(id))
+  }
+
+  taken_from
 }
 
+// The family's targets are the undone documents, which are now the candidates of its other members.
 fn Plan.leaning_in_family(
   self,
   index: Store,
   family: Family,
-  later: [Target],
+  later_buckets: [List<Size>],
   threshold: Threshold,
 ) -> List<(Id, Candidate)> {
+  claim if succeeds {
+    every pair in result {
+      may_have_leaned(index.catalog, pair, @candidates(), threshold)
+    }
+  }
+
+  later = family.members.filter(id => index.catalog.status(id) == :reviewed)
   if later.is_empty() { return [] }
   members = families.profile_members(index, family)
-  choices = parallel.map(later, target => {
-    (
-      target.id,
-      choice.choose_undone(index.catalog, target.id, @compare(target, members), threshold),
-    )
+  choices = parallel.map(later, id => {
+    candidates = @compare(Target { id, buckets: later_buckets[id] }, members)
+    (id, choice.choose_undone(index.catalog, id, candidates, threshold))
   })
 
   choices.filter_map(((id, chosen)) => (id, try chosen))
@@ -279,6 +312,7 @@ fn Plan.compare(self, target: Target, members: [Profile]) -> List<Candidate> {
     }
   }
 
+  claim every found in result { @is_candidate(target, found.id) }
   claim every found in result {
     if @has_same_profile(members, target, found.id) {
       found.is_identical and found.similarity.shared == found.similarity.total

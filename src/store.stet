@@ -196,21 +196,18 @@ pub fn Store.compact(edit self) {
     .filled_by(@catalog.documents.size, id => id)
     .filter(id => @catalog.status(id) != :withdrawn)
   if @catalog.is_compact() and @has_sound_keys() {
-    for id in remaining { _ = @text(id) }
+    for at, id in remaining {
+      invariant every earlier in remaining[..at] { was_read(earlier) }
+
+      _ = @text(id)
+    }
+
     return
   }
 
   var extents = Map<Id, Extent>()
   directory = segment.seal(@segment_path(@catalog.next_segment), add_text => {
-    var postings = List<Posting>()
-    for chunk in remaining.chunks(texts_at_once) {
-      for (id, text, keys) in cores.map(chunk, id => (id, @text(id), @keys(id))) {
-        extents[id] = add_text(text)
-        for key in keys { postings.push(Posting { key, document: id }) }
-      }
-    }
-
-    postings
+    @copy_texts(remaining, edit extents, add_text)
   })
 
   @catalog.replace_segments(extents, directory)
@@ -218,11 +215,42 @@ pub fn Store.compact(edit self) {
   @remove_garbage()
 }
 
+// Adds these documents' texts to a new segment, and returns their postings.
+fn Store.copy_texts(
+  self,
+  ids: [Id],
+  edit extents: Map<Id, Extent>,
+  add_text: fn([u8]) -> Extent fails io.Error,
+) -> List<Posting> {
+  claim if succeeds {
+    every id in ids { was_read(id) }
+  }
+
+  var postings = List<Posting>()
+  spec var done = 0
+  for chunk in ids.chunks(texts_at_once) {
+    invariant 0 <= done <= ids.size
+    invariant _rest.remaining() == ids[done..].chunks(texts_at_once).remaining()
+    invariant every id in ids[..done] { was_read(id) }
+
+    for (id, text, keys) in cores.map(chunk, id => (id, @text(id), @keys(id))) {
+      extents[id] = add_text(text)
+      for key in keys { postings.push(Posting { key, document: id }) }
+    }
+
+    spec done += chunk.size
+  }
+
+  postings
+}
+
+spec fn was_read(id: Int) -> Bool {
+  any Store.text(_, asked) returned _ { asked == id }
+}
+
 spec fn has_read_all(documents: [Document]) -> Bool {
   every id, document in documents {
-    if document.status() != :withdrawn {
-      any Store.text(_, asked) returned _ { asked == id }
-    }
+    if document.status() != :withdrawn { was_read(id) }
   }
 }
 
