@@ -46,9 +46,13 @@ Options is cli.Cli { index as "INDEX", command as "COMMAND" }
 Command is cli.Cli { add as "import" }
 
 fn main() -> u8 {
-  // A report is printed whole, or the command fails.
+  // A report or an undo's list is printed whole, or the command fails.
   claim if result == 0 {
     every report_on(_, _, _) returned text { io.printed() == text.bytes }
+  }
+
+  claim if result == 0 {
+    every undo_review(_, _, _) returned text { io.printed() == text.bytes }
   }
 
   options = cli.read<Options>("neardup") catch e { return cli.report(e) }
