@@ -229,7 +229,6 @@ fn Store.copy_texts(
   var postings = List<Posting>()
   spec var done = 0
   for chunk in ids.chunks(texts_at_once) {
-    invariant 0 <= done <= ids.size
     invariant _rest.remaining() == ids[done..].chunks(texts_at_once).remaining()
     invariant every id in ids[..done] { was_read(id) }
 
