@@ -56,11 +56,11 @@
 - An undo lists each document once, in the order of `list`, with the closest undone document that was
   marked before it. Ties go as for a match.
 - An undo is saved before its list is made, so it stands even if the list fails with exit code 1.
+  If no review is later than those it undoes, it reads no text, and so notices no damage.
 - A withdrawal covers only the named documents, so a copy under another name can still be a match.
 - A withdrawn text stays on disk until `compact`, and its name stays in the list for good.
 - A damaged text fails each command that needs it, until its document is withdrawn.
 - `compact` needs every remaining text, even with nothing to merge or erase. If one is damaged or
-  missing, it names the failure, exits with 1 and leaves the index as it was. It rebuilds damaged keys
-  without a word.
+  missing, it exits with 1 and leaves the index as it was. It rebuilds damaged keys without a word.
 - A command that changes the index waits for the others, and they wait for it.
 - Control characters are shown as U+FFFD, except in JSON, and by `show` to a file or a pipe.

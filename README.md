@@ -82,7 +82,8 @@ So the similarities are exact, but a match can be missed, which only means more 
 On four cores, importing 5,000 contracts of 5,000 words against 5,000 earlier ones takes about 4 s
 and 100 MB if they come from 200 templates. It takes 8 s if they all come from one, since that time
 grows with the number of pairs, and 16 s if each of those has 60 edits. The most memory that such a
-batch took was 1 GB, when its contracts shared their boilerplate and nothing else.
+batch took was 1 GB, when its contracts shared their boilerplate and nothing else. Undoing 5,000
+reviews that 5,000 later ones resemble takes about 3 s.
 
 ## What's proved and what's tested
 
@@ -152,6 +153,24 @@ a model that compares every pair, and by the built program on 4,000 contracts.
   withdrawal.
 - Only tested: that a catalog reads back as it was saved, that `init` leaves an existing one alone,
   and which names are accepted or refused.
+
+**An undo names the later reviews that resemble what it undid.**
+- Proved: a new mark comes after all the marks that were there, and no other mark moves in the order.
+  The undo is saved before its list is made. Each listed document is still reviewed, and is given
+  with one that this command made unreviewed and that was marked earlier, unless both marks are from
+  before the index kept their order. Their counts are exact, and meet the list's threshold.
+- Proved, for the candidates and counts that the choice is given: if any such undone document is
+  among them, the closest is chosen, with ties as for a match.
+- Only tested: that the search misses no later review, the list's order, the text of its lines, and
+  that its threshold is the one on the command line. Drawn reviews and undos are compared with a
+  plain model, on a new index and on an old one.
+
+**An import leaves out no file without naming it.** This is only tested, on drawn folders.
+
+**After `compact` succeeds, every remaining document can be shown and reported on.**
+- Proved: it succeeds, or saves the catalog, only after it has read every remaining text.
+- Only tested, on drawn damage: that it notices and rebuilds damaged keys, that what it writes reads
+  back, and that a damaged text leaves the index's files as they were.
 
 **A command happens whole or not at all.**
 - Proved: an import saves the catalog at most once, and only after its segment is sealed. `compact`
