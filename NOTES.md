@@ -1,9 +1,7 @@
 # Notes
 
 ## Open questions
-- **Should an undo's list be recoverable?** It covers only what that command made unreviewed. So if
-  damage, a kill or lost output stops the list once the undo is saved, running the undo again lists
-  nothing. The catalog keeps each undone mark's place in the order, so a repeat could list them.
+None.
 
 ## Rules that must always hold
 1. A similarity that I'm shown is an exact count of the word sequences that the two documents
@@ -19,6 +17,10 @@
 9. When an import succeeds, every file in its folder is in the batch, or it or its folder is named as
    skipped.
 10. When `compact` succeeds, every remaining document can be shown and reported on.
+11. Every sentence of a document that `unread` covers is either a sentence of a reviewed document,
+    word for word, or is printed in the list exactly once, and never both. So a repeat isn't hidden
+    in the sense of rule 5: its words are in the same list.
+12. An undo names every still-reviewed document that has a doubtful sentence.
 
 ## Other rules
 - Only `review` makes a document reviewed, and all reviewers share that one mark.
@@ -47,16 +49,26 @@
   only repeats the report, and other contents are refused.
 - An import is committed before its report is made. So if it fails after it says "imported", the
   batch is in the index.
-- A name that stands for nothing refuses the whole command. `review` and `report` pass over a batch's
-  withdrawn documents, and refuse a name that stands for no others.
+- A name that stands for nothing refuses the whole command. `review`, `report` and `unread` pass over
+  a batch's withdrawn documents, and refuse a name that stands for no others.
 - Marking a document that's already reviewed doesn't change when it was marked. Marking it after an
   undo does.
 - Marks from before the index kept their order come before all new ones. Of two such marks, undoing
-  either lists the other.
+  either lists the other if they resemble each other. For doubtful sentences, they count as made
+  together.
 - An undo lists each document once, in the order of `list`, with the closest undone document that was
-  marked before it. Ties go as for a match.
+  marked before it. Ties go as for a match. Only a document that resembles none gets a count of its
+  different doubtful sentences.
+- A repeated undo lists nothing, even if the first one's list was lost.
 - An undo is saved before its list is made, so it stands even if the list fails with exit code 1.
-  If no review is later than those it undoes, it reads no text, and so notices no damage.
+  If no review is later than those it undoes, it reads no text, and so notices no damage. Otherwise
+  it needs every reviewed text.
+- `unread` needs the texts that it covers, and every reviewed text unless it covers no words.
+- A text of under 24 words is one sentence, and one with no words has none. Only a word whose last
+  character is "." can end a sentence, so `end."` and `end?` don't.
+- `also in` puts only commas between its names, and "and" only before a count. A document that has a
+  sentence twice is named once.
+- A passage's `text` in JSON has a line feed wherever its `+` lines break.
 - A withdrawal covers only the named documents, so a copy under another name can still be a match.
 - A withdrawn text stays on disk until `compact`, and its name stays in the list for good.
 - A damaged text fails each command that needs it, until its document is withdrawn.
