@@ -89,6 +89,10 @@ pub fn Catalog.empty() -> Catalog { Catalog {} }
 
 pub fn Catalog.status(self, id: Id) -> Status { @documents[id].status() }
 
+pub fn Catalog.reviewed(self) -> List<Id> {
+  List<Id>.filled_by(@documents.size, id => id).filter(id => @status(id) == :reviewed)
+}
+
 // Adds the documents that were sealed in segment `next_segment`.
 pub fn Catalog.add_batch(
   edit self,

@@ -5,6 +5,7 @@ import io
 import printf
 import ./catalog { Catalog, Document, Id, Status }
 import ./findings
+import ./reading_list
 import ./report
 import ./similarity { Threshold }
 import ./store { Store }
@@ -23,6 +24,7 @@ type Command =
   // add a folder of text files, and report on them
   | add(batch: BatchName, folder: cli.File, Report)
   | report(names: Names, Report)  // report on documents or batches again
+  | unread(names: Names, Unread)  // list each unread sentence of documents or batches once
   | review(names: Names, Review)  // mark documents or batches as reviewed
   | withdraw(names: Names)        // never offer these documents or batches again
   | list                          // list the documents, and the status of each
@@ -32,6 +34,10 @@ type Command =
 data Report {
   threshold: Threshold = default_threshold,  // the least similarity that a match may have
   json: Bool,                                // print a line of JSON for each document
+}
+
+data Unread {
+  json: Bool,  // print a line of JSON for each document
 }
 
 data Review {
@@ -122,6 +128,7 @@ fn run(index: Path, command: Command) -> Text {
       opened = Store.open_to_read(index)
       report_on(opened, select(opened.catalog, names, allows_withdrawn: false), options)
     }
+    :unread(names, options) => list_unread(Store.open_to_read(index), names, options)
     :review(names, options) => if options.undo {
       undo_review(index, names, options.threshold else default_threshold)
     } else {
@@ -161,6 +168,12 @@ fn report_on(opened: Store, ids: [Id], options: Report) -> Text {
   }
 
   report.write(findings.find(opened, ids, options.threshold), options.json)
+}
+
+fn list_unread(opened: Store, names: [Text], options: Unread) -> Text {
+  ids = select(opened.catalog, names, allows_withdrawn: false)
+  covered = ids.filter(id => opened.catalog.status(id) == :unreviewed)
+  report.write_reading_list(reading_list.make(opened, covered), options.json)
 }
 
 fn review(index: Path, names: [Text]) -> Text {

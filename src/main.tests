@@ -189,7 +189,7 @@ test "one wrong name changes nothing" with scenarios {
 test "a withdrawn document stays so, even if its batch is imported again" with scenarios {
   with_index(() => {
     run_all(["import jan jan", "withdraw jan/lease", "withdraw jan/lease", "import jan jan"])
-    expect run_command("ix {each("review", "report", "show")} jan/lease")
+    expect run_command("ix {each("review", "report", "unread", "show")} jan/lease")
       == refusal("\"jan/lease\" has been withdrawn")
     expect output("list") == "withdrawn  jan/lease\nunreviewed jan/sub/loan\n"
   })
@@ -210,6 +210,7 @@ table Concurrent | arguments: Str {
   withdraw       | "ix withdraw jan/lease"
   show           | "ix show jan/lease"
   report         | "ix report jan"
+  unread         | "ix unread jan"
   compact        | "ix compact"
 }
 
@@ -709,5 +710,133 @@ test "an undo lists what a plain model does, and changes only the named marks" (
       expect output("list").lines().map(line => line.starts_with("reviewed"))
         == marks.map(mark => mark != :absent)
     }
+  })
+}
+
+const delivery = "The Supplier shall deliver the goods within thirty days of each order."
+const secrecy = "Each party shall keep the other's information in confidence at all times."
+const ending = "The Buyer may end this Agreement at once if the Supplier changes owners."
+
+// Imports contracts that share those clauses as jan, and reviews the first.
+fn import_stock_clauses() {
+  write_file("in/a.txt", "{delivery}\n\n{secrecy}\n")
+  write_file(
+    "in/b.txt",
+    """
+      Each party shall keep the other's
+      information in confidence at all times.
+
+      4. Fees.
+
+      The Buyer shall pay $21,000 for each quarter within sixty days.
+      Late payments bear interest at four percent a year until they are made.
+
+      The Buyer may end this Agreement at once
+      if the Supplier changes owners.
+
+      """,
+  )
+  write_file("in/c.txt", "{ending}\n{ending}\n{delivery} No exceptions.\n")
+  write_file("in/d.txt", "{secrecy} {ending} {delivery}\n")
+  write_file("in/e.txt", "{ending}\n")
+  write_file("in/f.txt", "{delivery}\n{ending}\n")
+  write_file("in/g.txt", "{delivery} {secrecy}\n")
+  write_file("in/scan.txt", "\n")
+  run_all(["import jan in", "review jan/a.txt"])
+}
+
+test "the reading list gives each unread sentence once, and changes nothing" with scenarios {
+  with_index(() => {
+    import_stock_clauses()
+    before = index_files()
+    expect run_command("ix unread jan") == CommandResult {
+      stdout: """
+        jan/b.txt
+          @ line 4
+            + 4. Fees.
+            + The Buyer shall pay $21,000 for each quarter within sixty days.
+            + Late payments bear interest at four percent a year until they are made.
+          @ line 9
+            + The Buyer may end this Agreement at once
+            + if the Supplier changes owners.
+            also in: jan/c.txt, jan/d.txt, jan/e.txt and 1 more
+        jan/c.txt
+          @ line 3
+            + The Supplier shall deliver the goods within thirty days of each order. No exceptions.
+        jan/scan.txt
+          warning: it has no text, so read its original
+        to read: 53 of 190 words
+
+        """,
+    }
+
+    expect index_files() == before
+    run_all(["review jan"])
+    expect output("unread jan") == "to read: 0 of 0 words\n"
+    expect output("unread jan --json") == ""
+  })
+}
+
+test "the reading list can be a JSON line for each covered document" with scenarios {
+  with_index(() => {
+    import_stock_clauses()
+    expect output("unread jan/f.txt jan/c.txt jan/a.txt jan/c.txt --json").lines() == [
+      `{"name":"jan/c.txt","words":40,"passages":[`
+        + `{"line":1,"text":"`
+        + ending
+        + `","also_in":["jan/f.txt"]},`
+        + `{"line":3,"text":"`
+        + delivery
+        + ` No exceptions.","also_in":[]}]}`,
+      `{"name":"jan/f.txt","words":25,"passages":[]}`,
+    ]
+
+    expect output("unread jan --json").contains(
+      `at once\nif the Supplier changes owners.",`
+        + `"also_in":["jan/c.txt","jan/d.txt","jan/e.txt","jan/f.txt"]}`
+    )
+  })
+}
+
+test "the reading list refuses a wrong name, no name and a threshold" with scenarios {
+  with_index(() => {
+    run_all(["import jan jan"])
+    expect run_command("ix unread jan typo") == refusal("no document or batch is named typo")
+    expect run_command("ix unread").exit_code == 2
+    expect run_command("ix unread jan --threshold 0.7").exit_code == 2
+  })
+}
+
+test "the reading list can't send codes to the terminal" with scenarios {
+  with_index(() => {
+    for name in ["a", "b"] { write_file("odd/{name}\u{1b}[8m\n", "\u{1b}[8m") }
+    run_all(["import x odd"])
+    expect output("unread x").lines() == [
+      "x/a\u{fffd}[8m\u{fffd}",
+      "  @ line 1",
+      "    + \u{fffd}[8m",
+      "    also in: x/b\u{fffd}[8m\u{fffd}",
+      "to read: 1 of 2 words",
+    ]
+  })
+}
+
+test "the reading list works on an old index" with scenarios {
+  with_index(() => {
+    for (name, contents) in old_index { write_file("ix/{name}", contents) }
+    expect output("unread feb")
+      == "feb/c\n  @ line 1\n    + {contracts[6].words().join(" ")}\nto read: 100 of 200 words\n"
+  })
+}
+
+test "a damaged text fails the reading list, until its document is withdrawn" with scenarios {
+  (number, name) = each((1, "jan"), (2, "feb"))
+  with_index(() => {
+    run_all(["import jan jan", "review jan", "import feb feb", "import again jan"])
+    write_file("ix/segment-{number}", "ruined\n")
+    ran = run_command("ix unread feb again")
+    expect ran.exit_code == 1 and ran.stdout == "" and ran.stderr.contains("is damaged")
+    expect output("unread jan") == "to read: 0 of 0 words\n"
+    run_all(["withdraw {name}", "unread again"])
   })
 }

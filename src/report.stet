@@ -1,9 +1,15 @@
-// Writes findings, for people or for other programs.
+// Writes findings and reading lists, for people or for other programs.
 import json
 import printf
 import ./findings { Finding, Recheck, Resemblance }
 import ./passages { Part, Passage }
+import ./reading_list { Entry }
 import ./words { Words }
+
+const no_text_warning = "  warning: it has no text, so read its original"
+
+// A passage names this many of the other documents that have it, and counts the rest.
+const others_named = 3
 
 // Only the characters that are unsafe to print are replaced.
 spec fn is_safe_copy(safe: Str, line: Str) -> Bool {
@@ -77,9 +83,7 @@ fn as_text(finding: Finding) -> Text {
   add_line(edit out, finding.name)
 
   // Scans that gave no text are all identical, and mustn't pass for one that has been read.
-  if finding.words == 0 {
-    add_line(edit out, "  warning: it has no text, so read its original")
-  }
+  if finding.words == 0 { add_line(edit out, no_text_warning) }
 
   if finding.reviewed_match is some(reviewed) {
     add_line(edit out, "  reviewed match: {describe(reviewed)}")
@@ -96,6 +100,36 @@ fn as_text(finding: Finding) -> Text {
   }
 
   out
+}
+
+pub fn write_reading_list(entries: [Entry], is_json: Bool) -> Text {
+  if is_json {
+    return entries.map(entry => json.encode(entry) + "\n").join("")
+  }
+
+  var out = ""
+  for entry in entries { add_entry(edit out, entry) }
+  to_read = entries.sum(entry => entry.passages.sum(passage => passage.text.words().count()))
+  add_line(edit out, "to read: {to_read} of {entries.sum(entry => entry.words)} words")
+  out
+}
+
+fn add_entry(edit out: Text, entry: Entry) {
+  if entry.passages.is_empty() and entry.words > 0 { return }
+  add_line(edit out, entry.name)
+  if entry.words == 0 { add_line(edit out, no_text_warning) }
+  for passage in entry.passages {
+    add_line(edit out, "  @ line {passage.line}")
+    add_marked(edit out, "+", passage.text)
+    if not passage.also_in.is_empty() {
+      add_line(edit out, "    also in: {abridge(passage.also_in)}")
+    }
+  }
+}
+
+fn abridge(names: [Text]) -> Text {
+  named = names.first_items(others_named).join(", ")
+  if names.size > others_named { "{named} and {names.size - others_named} more" } else { named }
 }
 
 pub fn write_rechecks(rechecks: [Recheck]) -> Text {
