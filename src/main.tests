@@ -840,3 +840,124 @@ test "a damaged text fails the reading list, until its document is withdrawn" wi
     run_all(["withdraw {name}", "unread again"])
   })
 }
+
+test "the reading list counts the words of any text" (text: Text) with scenarios {
+  with_index(() => {
+    write_file("odd/a", "first\n\u{feff} a\u{1c}b\u{b}c\u{a0}d\u{200b}e {text}")
+    run_all(["import x odd"])
+    count = 5 + text.char_list().split_where(c => c.is_space()).count(word => not word.is_empty())
+    expect output("unread x").ends_with("\nto read: {count} of {count} words\n")
+  })
+}
+
+// There are few clauses, so they repeat, and the last two are too short to stand alone.
+const clause_sizes = [12, 12, 13, 20, 1, 11]
+
+type Clause = Int where 0 <= it < 6
+type Clauses = List<Clause> where it.size <= 6
+type LineWidth = Int where 1 <= it <= 30
+data Draft { clauses: Clauses, words_per_line: LineWidth }
+
+fn Draft.words(self) -> List<Text> {
+  @clauses.flat_map(clause => List.filled(clause_sizes[clause] - 1, "c{clause}") + ["end."])
+}
+
+fn Draft.text(self) -> Text {
+  var text = ""
+  for line in @words().chunks(@words_per_line) { text.add("{line.join("  ")}\n") }
+  text
+}
+
+fn Draft.sentences(self) -> List<List<Text>> {
+  var pieces = List<List<Text>>(), rest = @words()
+  while not rest.is_empty() {
+    size = List
+        .filled_by(rest.size, n => n)
+        .find_where(n => n >= 12 and rest.size - n >= 12 and rest[n - 1].ends_with("."))
+      else rest.size
+    pieces.push(copy rest[..size])
+    rest.remove_range(0, size)
+  }
+
+  pieces
+}
+
+// Imports up to ten drafts, as x/0, x/1 and so on.
+fn import_drafts(drafts: [Draft]) {
+  for id, draft in drafts { write_file("in/{id}", draft.text()) }
+  run_all(["import x in"])
+}
+
+fn draft_names(picks: [Pick]) -> Text { picks.map(id => "x/{id}").join(" ") }
+
+// What `unread` should print. It searches every draft for each sentence.
+fn model_reading_list(drafts: [Draft], covered: [Int], reviewed: [Int]) -> Text {
+  var lines = List<Text>(), printed = List<List<Text>>()
+  for id in covered {
+    draft = drafts[id]
+
+    // For each word that's listed, the other covered documents that have its sentence.
+    var others = List<List<Int>?>()
+    for sentence in draft.sentences() {
+      if printed.has(sentence) or reviewed.any(other => drafts[other].sentences().has(sentence)) {
+        others.grow_by(sentence.size, none)
+      } else {
+        printed.push(sentence)
+        others.grow_by(
+          sentence.size,
+          covered.filter(other => other != id and drafts[other].sentences().has(sentence)),
+        )
+      }
+    }
+
+    if others.is_empty() {
+      lines.push("x/{id}\n  warning: it has no text, so read its original")
+    }
+
+    if others.any(ids => ids is not none) { lines.push("x/{id}{model_passages(draft, others)}") }
+  }
+
+  total = covered.sum(id => drafts[id].words().size)
+  lines.push("to read: {printed.sum(sentence => sentence.size)} of {total} words\n")
+  lines.join("\n")
+}
+
+fn model_passages(draft: Draft, others: [List<Int>?]) -> Text {
+  var out = ""
+  for at, word in draft.words() {
+    ids = others[at] else continue
+    is_first = at == 0 or others[at - 1] != ids
+    is_last = at == others.size - 1 or others[at + 1] != ids
+    if is_first { out.add("\n  @ line {at / draft.words_per_line + 1}") }
+    if is_first or at % draft.words_per_line == 0 { out.add("\n    +") }
+    out.add(" {word}")
+    if is_last and not ids.is_empty() {
+      out.add("\n    also in: {ids.first_items(3).map(id => "x/{id}").join(", ")}")
+      if ids.size > 3 { out.add(" and {ids.size - 3} more") }
+    }
+  }
+
+  out
+}
+
+test "as documents are reviewed, the reading list is what a plain model gives" (
+  drafts: [Draft; 8],
+  marked: Picks,
+  named: Picks,
+) with scenarios {
+  set_time_limit(120s)
+  with_index(() => {
+    import_drafts(drafts)
+    run_all(["review x/7", "withdraw x/7"])
+    var unreviewed = List.filled_by(7, id => id), reviewed = List<Int>()
+    for next in marked {
+      expect output("unread x") == model_reading_list(drafts, unreviewed, reviewed)
+
+      run_all(["review x/{next}"])
+      reviewed.push(next)
+      unreviewed.retain(id => id != next)
+      covered = unreviewed.filter(id => named.any(pick => pick == id))
+      expect output("unread {draft_names(named)}") == model_reading_list(drafts, covered, reviewed)
+    }
+  })
+}
