@@ -58,7 +58,7 @@ None.
   together.
 - An undo lists each document once, in the order of `list`, with the closest undone document that was
   marked before it. Ties go as for a match. Only a document that resembles none gets a count of its
-  different doubtful sentences.
+  different doubtful sentences, which has no commas.
 - A repeated undo lists nothing, even if the first one's list was lost.
 - An undo is saved before its list is made, so it stands even if the list fails with exit code 1.
   If no review is later than those it undoes, it reads no text, and so notices no damage. Otherwise

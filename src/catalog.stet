@@ -37,6 +37,11 @@ pub fn Document.may_be_marked_after(self, other: Document) -> Bool {
   @review_number > other.review_number or other.review_number == 0
 }
 
+// Here the marks that older indexes didn't number count as made together.
+pub fn Document.is_marked_before(self, other: Document) -> Bool {
+  @review_number < other.review_number
+}
+
 pub type Catalog {
   pub readonly documents: List<Document> = [],
   pub readonly batches: Map<Text, Digest> = Map(),

@@ -3,6 +3,7 @@ import cores
 import json { Json }
 import ./catalog { Document, Id, Status }
 import ./choice { Candidate, Choice }
+import ./doubts
 import ./passages { Passage }
 import ./search
 import ./similarity { Fraction, Similarity, Threshold }
@@ -132,29 +133,38 @@ fn examine(index: Store, id: Id, choice: Choice) -> Finding {
   finding
 }
 
-// A document that's still reviewed, and the undone one that its review may have leaned on.
-pub data Recheck { name: Text, undone: Resemblance }
+// A document that's still reviewed, and why its review may have leaned on an undone one.
+pub data Recheck { name: Text, reason: Reason }
+pub type Reason = resembles(Resemblance) | shares(sentences: Size)
 
 spec fn Recheck.describes(self, documents: [Document], id: Id, chosen: Candidate) -> Bool {
   documents.get(id)?.name == @name
     and documents.get(chosen.id) is some(earlier)
-    and @undone.describes(earlier.name, chosen)
+    and @reason is :resembles(undone)
+    and undone.describes(earlier.name, chosen)
 }
 
 // Returns what to check again, now that the reviews of these documents have been `undone`.
 pub fn find_rechecks(index: Store, undone: [Id], threshold: Threshold) -> List<Recheck> {
-  // Each names a reviewed document, and an undone one that was marked earlier and is close enough.
+  // Each resemblance is of a reviewed document, to an undone one that was marked earlier and is
+  // close enough.
   claim if succeeds {
     every found in result {
-      any pair: (Id, Candidate) {
+      found.reason is :shares(_) or any pair: (Id, Candidate) {
         found.describes(index.catalog.documents, pair.0, pair.1)
           and search.may_have_leaned(index.catalog, pair, undone, threshold)
       }
     }
   }
 
-  pairs = search.leaning_on(index, undone, threshold)
-  cores.map(pairs, ((id, chosen)) => Recheck.of(index, id, chosen))
+  closest = Map.of_pairs(search.leaning_on(index, undone, threshold))
+  counts = doubts.count(index, undone)
+  listed = index.catalog.reviewed().filter(id => closest.has(id) or counts[id] > 0)
+  cores.map(listed, id => if closest.get(id) is some(chosen) {
+    Recheck.of(index, id, chosen)
+  } else {
+    Recheck { name: index.catalog.documents[id].name, reason: :shares(counts[id]) }
+  })
 }
 
 fn Recheck.of(index: Store, id: Id, chosen: Candidate) -> Recheck {
@@ -164,8 +174,8 @@ fn Recheck.of(index: Store, id: Id, chosen: Candidate) -> Recheck {
       any Store.text(_, their_id) returned their_text {
         our_id == id
           and their_id == chosen.id
-          and result.undone
-            == recount(result.undone.name, chosen, Words.of(our_text), Words.of(their_text))
+          and result.reason is :resembles(undone)
+          and undone == recount(undone.name, chosen, Words.of(our_text), Words.of(their_text))
       }
     }
   }
@@ -175,7 +185,7 @@ fn Recheck.of(index: Store, id: Id, chosen: Candidate) -> Recheck {
   theirs = Words.of(index.text(chosen.id))
   Recheck {
     name: documents[id].name,
-    undone: recount(documents[chosen.id].name, chosen, ours, theirs),
+    reason: :resembles(recount(documents[chosen.id].name, chosen, ours, theirs)),
   }
 }
 

@@ -28,12 +28,22 @@ fn add_document(edit found: Holders, id: Id, own: [Text]) {
   }
 }
 
-// Takes out each sentence that one of the `reviewed` documents has.
-pub fn strike_out(edit found: Holders, index: Store, reviewed: [Id]) {
+// Takes out each sentence that one of the `reviewed` documents has, if that document `vouches_for`
+// the sentence's holders.
+pub fn strike_out(
+  edit found: Holders,
+  index: Store,
+  reviewed: [Id],
+  vouches_for: fn(Id, [Id]) -> Bool,
+) {
   if found.is_empty() { return }
   for chunk in reviewed.chunks(texts_at_once) {
-    for own in read_sentences(index, chunk) {
-      for sentence in own { _ = found.swap_remove(sentence) }
+    for at, own in read_sentences(index, chunk) {
+      for sentence in own {
+        if found.get(sentence) is some(ids) and vouches_for(chunk[at], ids) {
+          _ = found.swap_remove(sentence)
+        }
+      }
     }
   }
 }

@@ -41,7 +41,7 @@ data Unread {
 }
 
 data Review {
-  undo: Bool,             // mark them as unreviewed, and list the later reviews that resemble them
+  undo: Bool,             // mark them as unreviewed, and list the later reviews to check again
   threshold: Threshold?,  // the least similarity that --undo lists (default 0.7)
 } where undo or threshold is none, "--threshold needs --undo"
 

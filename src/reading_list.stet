@@ -20,7 +20,7 @@ data Run { span: Span, holders: List<Id> }
 // Returns an entry for each of the `covered` documents.
 pub fn make(index: Store, covered: [Id]) -> List<Entry> {
   var unread = holders.among(index, covered)
-  holders.strike_out(edit unread, index, index.catalog.reviewed())
+  holders.strike_out(edit unread, index, index.catalog.reviewed(), (_, _) => true)
   cores.map(covered, id => Entry.of(index.catalog, id, Words.of(index.text(id)), unread))
 }
 

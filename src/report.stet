@@ -135,7 +135,13 @@ fn abridge(names: [Text]) -> Text {
 pub fn write_rechecks(rechecks: [Recheck]) -> Text {
   var out = ""
   for recheck in rechecks {
-    add_line(edit out, "check again: {recheck.name} resembles {describe(recheck.undone)}")
+    reason = match recheck.reason {
+      :resembles(undone) => "resembles {describe(undone)}"
+      :shares(1) => "shares 1 sentence with what was undone"
+      :shares(count) => "shares {count} sentences with what was undone"
+    }
+
+    add_line(edit out, "check again: {recheck.name} {reason}")
   }
 
   out
