@@ -95,6 +95,10 @@ pub fn Catalog.empty() -> Catalog { Catalog {} }
 pub fn Catalog.status(self, id: Id) -> Status { @documents[id].status() }
 
 pub fn Catalog.reviewed(self) -> List<Id> {
+  claim every id: Id {
+    result.has(id) == (@documents.get(id)?.status() == :reviewed)
+  }
+
   List<Id>.filled_by(@documents.size, id => id).filter(id => @status(id) == :reviewed)
 }
 

@@ -2,6 +2,7 @@
 // hash, so that nobody can write one that passes for another.
 import cores
 import ./catalog { Id }
+import ./families { index_holds }
 import ./sentences
 import ./store { Store }
 
@@ -11,20 +12,76 @@ const texts_at_once = 128
 // For each sentence, the documents that have it, each once.
 pub type Holders = Map<Text, List<Id>>
 
+pub spec fn lists(found: Holders, sentence: Str, id: Id) -> Bool {
+  found.get(sentence) is some(ids) and ids.has(id)
+}
+
+// `texts` has each document's text, by id.
+pub spec fn has_sentence(texts: [Text], id: Id, sentence: Str) -> Bool {
+  id < texts.size and sentences.of(texts[id]) returns _ and sentences.of(texts[id]).has(sentence)
+}
+
+pub spec fn are_among(found: Holders, texts: [Text], ids: [Id]) -> Bool {
+  every sentence: Text {
+    every id: Id {
+      lists(found, sentence, id) == (ids.has(id) and has_sentence(texts, id, sentence))
+    }
+  }
+}
+
 // Returns the holders among `ids`, in that order.
 pub fn among(index: Store, ids: [Id]) -> Holders {
+  claim every texts: List<Text> {
+    if succeeds and index_holds(texts) { are_among(result, texts, ids) }
+  }
+
   var found: Holders = Map()
+  spec var done = 0
   for chunk in ids.chunks(texts_at_once) {
-    for at, own in read_sentences(index, chunk) { add_document(edit found, chunk[at], own) }
+    invariant 0 <= done <= ids.size
+    invariant _rest.remaining() == ids[done..].chunks(texts_at_once).remaining()
+    invariant every texts: List<Text> {
+      if index_holds(texts) { are_among(found, texts, ids[..done]) }
+    }
+
+    for at, own in read_sentences(index, chunk) {
+      invariant every texts: List<Text> {
+        if index_holds(texts) { are_among(found, texts, ids[..done + at]) }
+      }
+
+      add_document(edit found, chunk[at], own)
+    }
+
+    spec done += chunk.size
   }
 
   found
 }
 
 fn add_document(edit found: Holders, id: Id, own: [Text]) {
+  claim every sentence: Text {
+    every other: Id {
+      lists(found, sentence, other)
+        == (lists(old found, sentence, other) or (other == id and own.has(sentence)))
+    }
+  }
+
   for sentence in own {
     edit ids = found.get_or_insert(sentence, [])
     if ids.last() != id { ids.push(id) }
+  }
+}
+
+spec fn are_struck_out(
+  before: Holders,
+  after: Holders,
+  texts: [Text],
+  reviewed: [Id],
+  vouches_for: pure fn(Id, [Id]) -> Bool,
+) -> Bool {
+  (every sentence, ids in after { before.get(sentence) == ids }) and every sentence, ids in before {
+    after.has(sentence)
+      == not any id in reviewed { has_sentence(texts, id, sentence) and vouches_for(id, ids) }
   }
 }
 
@@ -34,20 +91,66 @@ pub fn strike_out(
   edit found: Holders,
   index: Store,
   reviewed: [Id],
-  vouches_for: fn(Id, [Id]) -> Bool,
+  vouches_for: pure fn(Id, [Id]) -> Bool,
 ) {
+  claim every texts: List<Text> {
+    if succeeds and index_holds(texts) {
+      are_struck_out(old found, found, texts, reviewed, vouches_for)
+    }
+  }
+
   if found.is_empty() { return }
+  spec var done = 0
   for chunk in reviewed.chunks(texts_at_once) {
-    for at, own in read_sentences(index, chunk) {
-      for sentence in own {
-        if found.get(sentence) is some(ids) and vouches_for(chunk[at], ids) {
-          _ = found.swap_remove(sentence)
-        }
+    invariant 0 <= done <= reviewed.size
+    invariant _rest.remaining() == reviewed[done..].chunks(texts_at_once).remaining()
+    invariant every texts: List<Text> {
+      if index_holds(texts) {
+        are_struck_out(old found, found, texts, reviewed[..done], vouches_for)
       }
     }
+
+    for at, own in read_sentences(index, chunk) {
+      invariant every texts: List<Text> {
+        if index_holds(texts) {
+          are_struck_out(old found, found, texts, reviewed[..done + at], vouches_for)
+        }
+      }
+
+      strike_document(edit found, chunk[at], own, vouches_for)
+    }
+
+    spec done += chunk.size
+  }
+}
+
+fn strike_document(
+  edit found: Holders,
+  id: Id,
+  own: [Text],
+  vouches_for: pure fn(Id, [Id]) -> Bool,
+) {
+  claim every sentence, ids in found { (old found).get(sentence) == ids }
+  claim every sentence, ids in old found {
+    found.has(sentence) == not (own.has(sentence) and vouches_for(id, ids))
+  }
+
+  for sentence in own {
+    if found.get(sentence) is some(ids) and vouches_for(id, ids) { _ = found.swap_remove(sentence) }
   }
 }
 
 fn read_sentences(index: Store, ids: [Id]) -> List<List<Text>> {
+  claim if succeeds { result.size == ids.size }
+  claim every texts: List<Text> {
+    every at, id in ids {
+      if succeeds and index_holds(texts) {
+        id < texts.size
+          and sentences.of(texts[id]) returns _
+          and result[at] == sentences.of(texts[id])
+      }
+    }
+  }
+
   cores.map(ids, id => sentences.of(index.text(id)))
 }

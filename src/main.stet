@@ -52,9 +52,13 @@ Options is cli.Cli { index as "INDEX", command as "COMMAND" }
 Command is cli.Cli { add as "import" }
 
 fn main() -> u8 {
-  // A report or an undo's list is printed whole, or the command fails.
+  // A report or a list is printed whole, or the command fails.
   claim if result == 0 {
     every report_on(_, _, _) returned text { io.printed() == text.bytes }
+  }
+
+  claim if result == 0 {
+    every list_unread(_, _, _) returned text { io.printed() == text.bytes }
   }
 
   claim if result == 0 {
@@ -171,6 +175,26 @@ fn report_on(opened: Store, ids: [Id], options: Report) -> Text {
 }
 
 fn list_unread(opened: Store, names: [Text], options: Unread) -> Text {
+  claim never uses files except [files.read]
+
+  // The list covers just the unreviewed documents that the names stand for.
+  claim before reading_list.make(_, asked) {
+    every id: Id {
+      asked.has(id)
+        == (is_selected(opened.catalog, names, false, id)
+          and opened.catalog.status(id) == :unreviewed)
+    }
+  }
+
+  // It covers each once, in the order of `list`.
+  claim before reading_list.make(_, asked) { is_rising(asked) }
+
+  claim if succeeds {
+    any reading_list.make(_, _) returned entries {
+      result == report.write_reading_list(entries, options.json)
+    }
+  }
+
   ids = select(opened.catalog, names, allows_withdrawn: false)
   covered = ids.filter(id => opened.catalog.status(id) == :unreviewed)
   report.write_reading_list(reading_list.make(opened, covered), options.json)
@@ -217,6 +241,7 @@ fn withdraw(index: Path, names: [Text]) -> Text {
 // Returns the documents that the names stand for, each once and in order. Every name has to stand
 // for at least one.
 fn select(contents: Catalog, names: [Text], allows_withdrawn: Bool) -> List<Id> {
+  claim if succeeds { is_rising(result) }
   claim every id: Id {
     if succeeds {
       result.has(id) == is_selected(contents, names, allows_withdrawn, id)
@@ -237,6 +262,12 @@ fn select(contents: Catalog, names: [Text], allows_withdrawn: Bool) -> List<Id> 
   }
 
   selected.keys().sorted()
+}
+
+spec fn is_rising(ids: [Id]) -> Bool {
+  every j in 0..ids.size {
+    every i in 0..j { ids[i] < ids[j] }
+  }
 }
 
 spec fn is_selected(contents: Catalog, names: [Text], allows_withdrawn: Bool, id: Id) -> Bool {

@@ -102,7 +102,13 @@ fn as_text(finding: Finding) -> Text {
   out
 }
 
+spec fn prints_entry(out: [u8], entry: Entry) -> Bool {
+  every passage in entry.passages { prints_text(out, "+", passage.text) }
+}
+
 pub fn write_reading_list(entries: [Entry], is_json: Bool) -> Text {
+  claim is_json or every entry in entries { prints_entry(result, entry) }
+
   if is_json {
     return entries.map(entry => json.encode(entry) + "\n").join("")
   }
@@ -115,6 +121,8 @@ pub fn write_reading_list(entries: [Entry], is_json: Bool) -> Text {
 }
 
 fn add_entry(edit out: Text, entry: Entry) {
+  claim prints_entry(out, entry), keeps_lines(old out, out)
+
   if entry.passages.is_empty() and entry.words > 0 { return }
   add_line(edit out, entry.name)
   if entry.words == 0 { add_line(edit out, no_text_warning) }
