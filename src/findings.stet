@@ -4,6 +4,7 @@ import json { Json }
 import ./catalog { Document, Id, Status }
 import ./choice { Candidate, Choice }
 import ./doubts
+import ./families { index_holds }
 import ./passages { Passage }
 import ./search
 import ./similarity { Fraction, Similarity, Threshold }
@@ -157,14 +158,50 @@ pub fn find_rechecks(index: Store, undone: [Id], threshold: Threshold) -> List<R
     }
   }
 
-  closest = Map.of_pairs(search.leaning_on(index, undone, threshold))
-  counts = doubts.count(index, undone)
+  // Every reviewed document that has a doubtful sentence is named.
+  claim every texts: List<Text> {
+    every id, document in index.catalog.documents {
+      if succeeds
+          and index_holds(texts)
+          and doubts.is_in_doubt(index.catalog.documents, texts, undone, id) {
+        any found in result { found.name == document.name }
+      }
+    }
+  }
+
+  pairs = search.leaning_on(index, undone, threshold)
+  list_rechecks(index, pairs, doubts.count(index, undone))
+}
+
+// `counts` has each document's number of doubtful sentences, by id.
+fn list_rechecks(index: Store, pairs: [(Id, Candidate)], counts: [Size]) -> List<Recheck> {
+  spec documents = index.catalog.documents
+  claim if succeeds {
+    every found in result {
+      found.reason is :shares(_) or any pair in pairs { found.describes(documents, pair.0, pair.1) }
+    }
+  }
+
+  claim every id, count in counts {
+    if succeeds and count > 0 and documents.get(id)?.status() == :reviewed {
+      any found in result { found.name == documents[id].name }
+    }
+  }
+
+  closest = Map.of_pairs(pairs)
   listed = index.catalog.reviewed().filter(id => closest.has(id) or counts[id] > 0)
-  cores.map(listed, id => if closest.get(id) is some(chosen) {
+  prove every id, count in counts {
+    if count > 0 and documents.get(id)?.status() == :reviewed { listed.has(id) }
+  }
+
+  rechecks = cores.map(listed, id => if closest.get(id) is some(chosen) {
     Recheck.of(index, id, chosen)
   } else {
     Recheck { name: index.catalog.documents[id].name, reason: :shares(counts[id]) }
   })
+
+  prove every at, id in listed { documents.get(id)?.name == rechecks[at].name }
+  rechecks
 }
 
 fn Recheck.of(index: Store, id: Id, chosen: Candidate) -> Recheck {

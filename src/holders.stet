@@ -1,7 +1,7 @@
 // Finds which documents have each sentence. A sentence is looked up by all its words, and not by a
 // hash, so that nobody can write one that passes for another.
 import cores
-import ./catalog { Id }
+import ./catalog { Document, Id }
 import ./families { index_holds }
 import ./sentences
 import ./store { Store }
@@ -21,8 +21,12 @@ pub spec fn has_sentence(texts: [Text], id: Id, sentence: Str) -> Bool {
   id < texts.size and sentences.of(texts[id]) returns _ and sentences.of(texts[id]).has(sentence)
 }
 
+spec fn all_have_holders(found: Holders) -> Bool {
+  every _, ids in found { not ids.is_empty() }
+}
+
 pub spec fn are_among(found: Holders, texts: [Text], ids: [Id]) -> Bool {
-  every sentence: Text {
+  all_have_holders(found) and every sentence: Text {
     every id: Id {
       lists(found, sentence, id) == (ids.has(id) and has_sentence(texts, id, sentence))
     }
@@ -59,6 +63,7 @@ pub fn among(index: Store, ids: [Id]) -> Holders {
 }
 
 fn add_document(edit found: Holders, id: Id, own: [Text]) {
+  claim if all_have_holders(old found) { all_have_holders(found) }
   claim every sentence: Text {
     every other: Id {
       lists(found, sentence, other)
@@ -72,30 +77,36 @@ fn add_document(edit found: Holders, id: Id, own: [Text]) {
   }
 }
 
-spec fn are_struck_out(
-  before: Holders,
-  after: Holders,
+spec fn are_struck_out<T: Equal + Copy>(
+  before: Map<Text, T>,
+  after: Map<Text, T>,
+  documents: [Document],
   texts: [Text],
   reviewed: [Id],
-  vouches_for: pure fn(Id, [Id]) -> Bool,
+  vouches_for: pure fn(Document, T) -> Bool,
 ) -> Bool {
-  (every sentence, ids in after { before.get(sentence) == ids }) and every sentence, ids in before {
-    after.has(sentence)
-      == not any id in reviewed { has_sentence(texts, id, sentence) and vouches_for(id, ids) }
-  }
+  (every sentence, value in after { before.get(sentence) == value })
+    and every sentence, value in before {
+      after.has(sentence) == not any id in reviewed {
+        has_sentence(texts, id, sentence)
+          and documents.get(id) is some(document)
+          and vouches_for(document, value)
+      }
+    }
 }
 
 // Takes out each sentence that one of the `reviewed` documents has, if that document `vouches_for`
-// the sentence's holders.
-pub fn strike_out(
-  edit found: Holders,
+// the sentence's value.
+pub fn strike_out<T: Equal + Copy>(
+  edit found: Map<Text, T>,
   index: Store,
   reviewed: [Id],
-  vouches_for: pure fn(Id, [Id]) -> Bool,
+  vouches_for: pure fn(Document, T) -> Bool,
 ) {
+  spec documents = index.catalog.documents
   claim every texts: List<Text> {
     if succeeds and index_holds(texts) {
-      are_struck_out(old found, found, texts, reviewed, vouches_for)
+      are_struck_out(old found, found, documents, texts, reviewed, vouches_for)
     }
   }
 
@@ -106,37 +117,39 @@ pub fn strike_out(
     invariant _rest.remaining() == reviewed[done..].chunks(texts_at_once).remaining()
     invariant every texts: List<Text> {
       if index_holds(texts) {
-        are_struck_out(old found, found, texts, reviewed[..done], vouches_for)
+        are_struck_out(old found, found, documents, texts, reviewed[..done], vouches_for)
       }
     }
 
     for at, own in read_sentences(index, chunk) {
       invariant every texts: List<Text> {
         if index_holds(texts) {
-          are_struck_out(old found, found, texts, reviewed[..done + at], vouches_for)
+          are_struck_out(old found, found, documents, texts, reviewed[..done + at], vouches_for)
         }
       }
 
-      strike_document(edit found, chunk[at], own, vouches_for)
+      strike_document(edit found, index.catalog.documents[chunk[at]], own, vouches_for)
     }
 
     spec done += chunk.size
   }
 }
 
-fn strike_document(
-  edit found: Holders,
-  id: Id,
+fn strike_document<T: Equal + Copy>(
+  edit found: Map<Text, T>,
+  document: Document,
   own: [Text],
-  vouches_for: pure fn(Id, [Id]) -> Bool,
+  vouches_for: pure fn(Document, T) -> Bool,
 ) {
-  claim every sentence, ids in found { (old found).get(sentence) == ids }
-  claim every sentence, ids in old found {
-    found.has(sentence) == not (own.has(sentence) and vouches_for(id, ids))
+  claim every sentence, value in found { (old found).get(sentence) == value }
+  claim every sentence, value in old found {
+    found.has(sentence) == not (own.has(sentence) and vouches_for(document, value))
   }
 
   for sentence in own {
-    if found.get(sentence) is some(ids) and vouches_for(id, ids) { _ = found.swap_remove(sentence) }
+    if found.get(sentence) is some(value) and vouches_for(document, value) {
+      _ = found.swap_remove(sentence)
+    }
   }
 }
 
