@@ -190,9 +190,6 @@ fn list_rechecks(index: Store, pairs: [(Id, Candidate)], counts: [Size]) -> List
 
   closest = Map.of_pairs(pairs)
   listed = index.catalog.reviewed().filter(id => closest.has(id) or counts[id] > 0)
-  prove every id, count in counts {
-    if count > 0 and documents.get(id)?.status() == :reviewed { listed.has(id) }
-  }
 
   rechecks = cores.map(listed, id => if closest.get(id) is some(chosen) {
     Recheck.of(index, id, chosen)

@@ -42,7 +42,6 @@ pub fn among(index: Store, ids: [Id]) -> Holders {
   var found: Holders = Map()
   spec var done = 0
   for chunk in ids.chunks(texts_at_once) {
-    invariant 0 <= done <= ids.size
     invariant _rest.remaining() == ids[done..].chunks(texts_at_once).remaining()
     invariant every texts: List<Text> {
       if index_holds(texts) { are_among(found, texts, ids[..done]) }

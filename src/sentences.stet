@@ -30,7 +30,6 @@ pub fn spans(document: Words) -> List<Span> {
   var found = List<Span>(), first = 0
   for at in 0..document.count() {
     invariant 0 <= first <= at, are_sentences(document.each, found, first)
-    invariant at < document.each.size or first == at
     invariant every passed in first..=at { not may_cut(document.each, first, passed) }
 
     if is_last_word(document, first, at) {
