@@ -1,7 +1,9 @@
 # Notes
 
 ## Open questions
-None.
+- **Should an undo doubt the marks that were made with it?** Someone who works from the reading list
+  may mark a whole batch by one command. If they then undo the contract that a stock clause was listed
+  under, nothing is doubtful and the clause still counts as read, though it was only read there.
 
 ## Rules that must always hold
 1. A similarity that I'm shown is an exact count of the word sequences that the two documents

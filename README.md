@@ -1,7 +1,8 @@
 # neardup
 
 An index of contracts for a due diligence team. For each document in a new batch, it finds the
-closest one that has been reviewed, and shows only the passages that differ.
+closest one that has been reviewed, and shows only the passages that differ. It can also list each
+sentence of a batch that nobody has read, once.
 
 ## Using it
 
@@ -39,17 +40,47 @@ document has, and `<` and `>` a passage that was moved.
 | `init` | Makes an empty index in the folder INDEX |
 | `import BATCH FOLDER` | Adds the files as BATCH/FILE, and reports on them. It's safe to run again |
 | `report NAME…` | Reports again, against whatever has been reviewed by now |
+| `unread NAME…` | Lists each unread sentence of the unreviewed documents among them, once |
 | `review NAME…` | Marks documents as reviewed, or with `--undo` as unreviewed |
 | `withdraw NAME…` | Takes documents out of use for good |
 | `list`, `show NAME` | Lists the documents with their status, or prints one |
 | `compact` | Merges the segments, erases withdrawn texts and rebuilds damaged keys. It fails if a remaining text is damaged or missing |
 
 A NAME is a document, a batch or a folder in one. `import` and `report` take `--threshold`, which is
-0.7 by default, and `--json`, which prints a line for each document. The exit code is 1 for a
-failure and 2 for a wrong command line.
+0.7 by default. They and `unread` take `--json`, which prints a line for each document. The exit code
+is 1 for a failure and 2 for a wrong command line.
 
 `import` passes over files and folders whose names start with a dot, and names each on standard
 error, as in `skipped: .NET licence.txt` or `skipped: legal/.git/`.
+
+### Working through a batch
+
+`unread` gives a stock clause once, however many contracts have it, and not at all if any reviewed
+contract has it. So it helps with a first batch too. After the commands above,
+`neardup index unread february` prints this.
+
+    february/bolt.txt
+      @ line 7
+        + The Buyer shall pay a fee of $21,000 for each quarter, within sixty days of
+        + receiving a correct invoice from the Supplier.
+    february/memo.txt
+      @ line 1
+        + The lease on the warehouse ends in June.
+    to read: 30 of 205 words
+
+1. Read the list from the top. If other contracts that it covers have a passage too, a line such as
+   `also in: feb/core.txt, feb/dyer.txt, feb/east.txt and 34 more` follows, and `--json` names them
+   all. If a document has no text, you're warned to read its original.
+2. Use `show NAME` to see a passage in its setting, and `report NAME` to see what a contract drops.
+3. Mark what you've finished with `review NAME…`, in the order of `list`. A contract is finished only
+   when you've read the list down to its place, even if it has no passage, since its sentences may
+   be listed under earlier contracts. Marking it makes all of them count as read.
+4. Run `unread february` again to carry on. At the end, `review february` marks the rest.
+
+A sentence ends at a word that ends in ".", if it has at least 12 words by then and at least 12
+remain. So a heading or a bare "None." stays with its neighbours. Layout doesn't count.
+
+### Undoing a review
 
 A document that was reviewed from its differences leans on its match. So `review --undo` lists each
 document that's still reviewed, if it resembles one that this command made unreviewed, and was marked
@@ -57,8 +88,21 @@ by a later command than that one was. It takes `--threshold` too. The listed doc
 
     check again: february/bolt.txt resembles january/acme.txt (0.8380, 176 of 210 sequences)
 
+A document that was reviewed from the reading list can lean on one that it doesn't resemble. An undone
+document's sentence is doubtful if that document was marked by an earlier command than every
+still-reviewed one that has the sentence. Any other reviewed document that has one is listed too, at
+any threshold.
+
+    check again: feb/core.txt shares 2 sentences with what was undone
+
 ## Limits
 
+- A full stop, as in "Inc.", isn't always a sentence's end, so a passage may start or stop in the
+  middle of one.
+- A sentence may mean something else in another contract, as when its terms are defined differently.
+- Only `report` shows what a contract leaves out or reorders.
+- An undo lists no document that was marked by the same command as the undone one. So if you mark a
+  batch all at once and undo one contract, the sentences that it shares still count as read.
 - An undo's list goes one step. A document that leaned only on a listed one appears when you undo
   that one.
 - Keep that list, since undoing the same documents again prints nothing.
@@ -82,8 +126,13 @@ So the similarities are exact, but a match can be missed, which only means more 
 On four cores, importing 5,000 contracts of 5,000 words against 5,000 earlier ones takes about 4 s
 and 100 MB if they come from 200 templates. It takes 8 s if they all come from one, since that time
 grows with the number of pairs, and 16 s if each of those has 60 edits. The most memory that such a
-batch took was 1 GB, when its contracts shared their boilerplate and nothing else. Undoing 5,000
-reviews that 5,000 later ones resemble takes about 3 s.
+batch took was 1 GB, when its contracts shared their boilerplate and nothing else.
+
+The index doesn't store sentences. `unread` and an undo cut them from the texts, and compare all their
+words. For 5,000 such contracts against 5,000 reviewed ones, `unread` takes 1.5 s and 35 MB if they
+come from templates, and 5 s and 600 MB if no sentence repeats. Undoing 5,000 reviews that 5,000
+others follow takes about 4 s in either case. If the contracts share much of their wording without
+resembling each other, it takes up to 13 s and 900 MB, mostly to look for resemblances.
 
 ## What's proved and what's tested
 
@@ -145,6 +194,19 @@ a model that compares every pair, and by the built program on 4,000 contracts.
 - Only tested: no run of 12 words is printed both as removed and as added. The changes aren't always
   the shortest possible.
 
+**The reading list has each unread sentence exactly once.**
+- Proved: a text is cut into sentences just as the rule above says, and no word is left out.
+- Proved: the list covers just the unreviewed documents that were named, once each and in the order
+  of `list`. A sentence of theirs is in no passage if a reviewed document has it, and otherwise is
+  listed exactly once. The passages have those sentences' words and no others. This supposes that the
+  texts don't change while they're read.
+- Proved: each line of a passage is printed as a `+` line, and an `unread` that exits with 0 has
+  written its whole list. Making the list writes to no file.
+- Only tested: that the printer gives each passage just once and in order, that a sentence is listed
+  where it first occurs, where passages break, the line numbers, `also in`, the warning, the last line
+  and the JSON. Drawn batches are compared with a plain model, and the built program is run on 10,000
+  contracts.
+
 **Only the named documents are marked.**
 - Proved, of every catalog that a command saves: only an import adds documents, and those start
   unreviewed. Only `review` and `withdraw` change a status. They set it for all the documents that
@@ -156,14 +218,21 @@ a model that compares every pair, and by the built program on 4,000 contracts.
 
 **An undo names the later reviews that resemble what it undid.**
 - Proved: a new mark comes after all the marks that were there, and no other mark moves in the order.
-  The undo is saved before its list is made. Each listed document is still reviewed, and is given
-  with one that this command made unreviewed and that was marked earlier, unless both marks are from
-  before the index kept their order. Their counts are exact, and meet the list's threshold.
+  The undo is saved before its list is made. Each document with a "resembles" line is still
+  reviewed, and is given with one that this command made unreviewed and that was marked earlier,
+  unless both marks are from before the index kept their order. Their counts are exact, and meet the
+  list's threshold.
 - Proved, for the candidates and counts that the choice is given: if any such undone document is
   among them, the closest is chosen, with ties as for a match.
 - Only tested: that the search misses no later review, the list's order, the text of its lines, and
   that its threshold is the one on the command line. Drawn reviews and undos are compared with a
   plain model, on a new index and on an old one.
+
+**An undo names every still-reviewed document that has a doubtful sentence.**
+- Proved, if the undo succeeds and the texts don't change while they're read: each such document is
+  in the list that's given to the printer. A document's count is above 0 just when it's one of those.
+- Only tested, against a plain model: the count itself, that no other document gets a "shares" line,
+  that a "resembles" line takes its place, and the order and text of the lines.
 
 **An import leaves out no file without naming it.** This is only tested, on drawn folders.
 
