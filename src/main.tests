@@ -845,8 +845,14 @@ test "the reading list counts the words of any text" (text: Text) with scenarios
   with_index(() => {
     write_file("odd/a", "first\n\u{feff} a\u{1c}b\u{b}c\u{a0}d\u{200b}e {text}")
     run_all(["import x odd"])
-    count = 5 + text.char_list().split_where(c => c.is_space()).count(word => not word.is_empty())
-    expect output("unread x").ends_with("\nto read: {count} of {count} words\n")
+    var spaced = "first \u{feff} a\u{1c}b c d\u{200b}e "
+    for c in text.chars {
+      spaced.push_char(if c.is_space() { ' ' } else { c })
+    }
+
+    all = spaced.split(' ').filter(word => not word.is_empty()).map(word => copy word)
+    to_read = Set.of(model_sentences(all)).keys().sum(sentence => sentence.size)
+    expect output("unread x").ends_with("\nto read: {to_read} of {all.size} words\n")
   })
 }
 
@@ -868,8 +874,10 @@ fn Draft.text(self) -> Text {
   text
 }
 
-fn Draft.sentences(self) -> List<List<Text>> {
-  var pieces = List<List<Text>>(), rest = @words()
+fn Draft.sentences(self) -> List<List<Text>> { model_sentences(@words()) }
+
+fn model_sentences(all: [Text]) -> List<List<Text>> {
+  var pieces = List<List<Text>>(), rest = copy all
   while not rest.is_empty() {
     size = List
         .filled_by(rest.size, n => n)
