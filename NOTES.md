@@ -1,19 +1,20 @@
 # Notes
 
 ## Open questions
-- **Should an undo doubt the marks that were made with it?** Someone who works from the reading list
-  may mark a whole batch by one command. If they then undo the contract that a stock clause was listed
-  under, nothing is doubtful and the clause still counts as read, though it was only read there.
+- **May a form that nobody has reviewed hide words?** The ticket lets `--against` name any document
+  that `show` would, but rule 5 lets only a reviewed one hide words. Rule 5 is kept: if an unreviewed
+  form would hide words of an unreviewed document, the report fails with exit code 1 and says to
+  review the form. If naming a form should be enough, rule 5 needs that exception.
 
 ## Rules that must always hold
 1. A similarity that I'm shown is an exact count of the word sequences that the two documents
    share, and is never below the threshold that I chose.
-2. If the same text is already in the index, I'm told so.
-3. A withdrawn document is never offered to me as a match.
+2. If the same text is already in the index, an import or a report without `--against` tells me so.
+3. A withdrawn document is never offered to me as a match, or used as a form.
 4. An import that's killed, or loses power, leaves its whole batch in the index or none of it.
 5. No words are hidden from me unless they stand, in the same order, in a document that has been
    reviewed.
-6. The match that I'm given is the closest of the reviewed candidates.
+6. Without `--against`, the match that I'm given is the closest of the reviewed candidates.
 7. If the index's files are damaged, I get an error and not a wrong answer.
 8. An undo names the later reviews that resemble what I undid, and changes no mark that I didn't name.
 9. When an import succeeds, every file in its folder is in the batch, or it or its folder is named as
@@ -23,6 +24,8 @@
     word for word, or is printed in the list exactly once, and never both. So a repeat isn't hidden
     in the sense of rule 5: its words are in the same list.
 12. An undo names every still-reviewed document that has a doubtful sentence.
+13. When I'm shown a comparison with the form, its counts are exact, and it's with the document that
+    I named. No document that meets the threshold is missed, however low that is.
 
 ## Other rules
 - Only `review` makes a document reviewed, and all reviewers share that one mark.
@@ -36,6 +39,10 @@
 - Any reviewed document can be the match, even a later one or one from the same batch.
 - An earlier unreviewed document is named if it's closer than the match, or if there's no match. It
   never hides any words. A report names no later unreviewed copy.
+- An unreviewed form can still be compared with reviewed documents, and with those that are too far
+  from it or have no words. A reviewed copy of it under another name doesn't make it reviewed.
+- `--against` leaves out only the form itself, and not its copies. It needs the form's text even if
+  there's nothing to compare, and no other texts but those in the report.
 - A threshold is above 0 and at most 1, with up to four decimal places. Similarities are rounded down
   to four places when they're shown.
 - Changes that are under five words apart are shown as one. What a change removes and what it adds
@@ -55,6 +62,7 @@
   a batch's withdrawn documents, and refuse a name that stands for no others.
 - Marking a document that's already reviewed doesn't change when it was marked. Marking it after an
   undo does.
+- Marks that were made by one command never put each other in doubt.
 - Marks from before the index kept their order come before all new ones. Of two such marks, undoing
   either lists the other if they resemble each other. For doubtful sentences, they count as made
   together.
