@@ -19,6 +19,16 @@ pub data Resemblance {
   is_identical: Bool,
 }
 
+pub fn Resemblance.of(name: Str, counts: Similarity, is_identical: Bool) -> Resemblance {
+  Resemblance {
+    name,
+    similarity: counts.fraction(),
+    shared_sequences: counts.shared,
+    total_sequences: counts.total,
+    is_identical,
+  }
+}
+
 spec fn Resemblance.describes(self, name: Str, chosen: Candidate) -> Bool {
   @name == name
     and @shared_sequences == chosen.similarity.shared
@@ -237,11 +247,5 @@ fn recount(name: Str, chosen: Candidate, ours: Words, theirs: Words) -> Resembla
     panic("the quick comparison disagrees with the plain one")
   }
 
-  Resemblance {
-    name,
-    similarity: counts.fraction(),
-    shared_sequences: counts.shared,
-    total_sequences: counts.total,
-    is_identical,
-  }
+  Resemblance.of(name, counts, is_identical)
 }

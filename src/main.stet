@@ -4,6 +4,7 @@ import error
 import io
 import printf
 import ./catalog { Catalog, Document, Id, Status }
+import ./comparisons
 import ./findings
 import ./reading_list
 import ./report
@@ -23,17 +24,21 @@ type Command =
   | init  // make an empty index
   // add a folder of text files, and report on them
   | add(batch: BatchName, folder: cli.File, Report)
-  | report(names: Names, Report)  // report on documents or batches again
-  | unread(names: Names, Unread)  // list each unread sentence of documents or batches once
-  | review(names: Names, Review)  // mark documents or batches as reviewed
-  | withdraw(names: Names)        // never offer these documents or batches again
-  | list                          // list the documents, and the status of each
-  | show(name: Text)              // print a document's text
-  | compact                       // check and merge the segments, and erase withdrawn texts
+  | report(names: Names, Report, Form)  // report on documents or batches again
+  | unread(names: Names, Unread)        // list each unread sentence of documents or batches once
+  | review(names: Names, Review)        // mark documents or batches as reviewed
+  | withdraw(names: Names)              // never offer these documents or batches again
+  | list                                // list the documents, and the status of each
+  | show(name: Text)                    // print a document's text
+  | compact                             // check and merge the segments, and erase withdrawn texts
 
 data Report {
   threshold: Threshold = default_threshold,  // the least similarity that a match may have
   json: Bool,                                // print a line of JSON for each document
+}
+
+data Form {
+  against: Text?,  // compare each with this document, and not with its closest match
 }
 
 data Unread {
@@ -50,6 +55,7 @@ type BatchName = Text where not it.is_empty() and not it.has('/'), "can't be emp
 
 Options is cli.Cli { index as "INDEX", command as "COMMAND" }
 Command is cli.Cli { add as "import" }
+Form is cli.Cli { against as "--against FORM" }
 
 fn main() -> u8 {
   // A report or a list is printed whole, or the command fails.
@@ -128,9 +134,14 @@ fn run(index: Path, command: Command) -> Text {
       ""
     }
     :add(batch, folder, options) => import_batch(index, batch, folder.path(), options)
-    :report(names, options) => {
+    :report(names, options, form) => {
       opened = Store.open_to_read(index)
-      report_on(opened, select(opened.catalog, names, allows_withdrawn: false), options)
+      ids = select(opened.catalog, names, allows_withdrawn: false)
+      if form.against is some(name) {
+        report_against(opened, ids, name, options)
+      } else {
+        report_on(opened, ids, options)
+      }
     }
     :unread(names, options) => list_unread(Store.open_to_read(index), names, options)
     :review(names, options) => if options.undo {
@@ -172,6 +183,12 @@ fn report_on(opened: Store, ids: [Id], options: Report) -> Text {
   }
 
   report.write(findings.find(opened, ids, options.threshold), options.json)
+}
+
+fn report_against(opened: Store, ids: [Id], form_name: Str, options: Report) -> Text {
+  form = select_one(opened.catalog, form_name)
+  compared = comparisons.with_form(opened, form, ids.filter(id => id != form), options.threshold)
+  report.write_comparisons(compared, form_name, options.json)
 }
 
 fn list_unread(opened: Store, names: [Text], options: Unread) -> Text {
@@ -264,6 +281,14 @@ fn select(contents: Catalog, names: [Text], allows_withdrawn: Bool) -> List<Id> 
   selected.keys().sorted()
 }
 
+// Returns the document that has this very name, which mustn't be withdrawn.
+fn select_one(contents: Catalog, name: Str) -> Id {
+  id: Id = contents.documents.find_where(document => document.name == name)
+    else fail error.other("no document is named {name}")
+  if contents.status(id) == :withdrawn { fail error.other("{name} has been withdrawn") }
+  id
+}
+
 spec fn is_rising(ids: [Id]) -> Bool {
   every j in 0..ids.size {
     every i in 0..j { ids[i] < ids[j] }
@@ -288,10 +313,7 @@ fn list_documents(opened: Store) -> Text {
 }
 
 fn show_document(opened: Store, name: Str) -> Text {
-  id: Id = opened.catalog.documents.find_where(document => document.name == name)
-    else fail error.other("no document is named {name}")
-  if opened.catalog.status(id) == :withdrawn { fail error.other("{name} has been withdrawn") }
-  text = opened.text(id)
+  text = opened.text(select_one(opened.catalog, name))
   if Terminal.is_terminal(:output) { report.for_terminal(text) } else { text }
 }
 

@@ -1103,3 +1103,154 @@ test "an undo counts the doubtful sentences that a plain model does" (
     }
   })
 }
+
+const form_opening = "The Supplier shall deliver the goods to the Buyer's warehouse within thirty "
+  + "days of each order.\n"
+  + "The Buyer shall pay each correct invoice in full within sixty days of receiving it.\n"
+  + "Each party shall keep the other's information in confidence at all times.\n"
+
+const governing_law = "This Agreement is governed by the laws of England and Wales.\n"
+
+// Imports jan/form.txt, and contracts of which two have the same negotiated clause.
+fn import_form_and_contracts() {
+  form = form_opening + governing_law
+  negotiated = "{form_opening}The Buyer may leave if owners change.\n{governing_law}"
+  write_file("in/acme.txt", negotiated)
+  write_file("in/bolt.txt", negotiated.replace("Wales", "Scotland"))
+  write_file("in/core.txt", form.replace("it.\n", "it.\n\n").replace("\nThe Buyer", " The Buyer"))
+  write_file("in/dyer.txt", "Dyer will lend its van on Fridays for no charge.\n{governing_law}")
+  write_file("in/form.txt", form)
+  write_file("in/scan.txt", "\n")
+  run_all(["import jan in"])
+}
+
+test "a report against the form shows a clause that the match has too, and changes nothing"
+    with scenarios {
+  with_index(() => {
+    import_form_and_contracts()
+    run_all(["review jan/form.txt jan/acme.txt"])
+    before = index_files()
+    expect run_command("ix report jan --against jan/form.txt") == CommandResult {
+      stdout: """
+        jan/acme.txt
+          against: jan/form.txt (0.7540, 46 of 61 sequences)
+          @ line 4 (line 4 of the match)
+              in confidence at all times.
+            + The Buyer may leave if owners change.
+              This Agreement is governed by
+        jan/bolt.txt
+          against: jan/form.txt (0.7258, 45 of 62 sequences)
+          @ line 4 (line 4 of the match)
+              in confidence at all times.
+            + The Buyer may leave if owners change.
+              This Agreement is governed by
+          @ line 5 (line 4 of the match)
+              the laws of England and
+            - Wales.
+            + Scotland.
+        jan/core.txt
+          against: jan/form.txt (1.0000, 50 of 50 sequences, identical)
+        jan/dyer.txt
+          too far from jan/form.txt: 21 words to read
+        jan/scan.txt
+          warning: it has no text, so read its original
+          too far from jan/form.txt: 0 words to read
+
+        """,
+    }
+
+    expect index_files() == before
+    expect output("report jan/bolt.txt") == """
+      jan/bolt.txt
+        reviewed match: jan/acme.txt (0.9655, 56 of 58 sequences)
+        @ line 5 (line 5 of the match)
+            the laws of England and
+          - Wales.
+          + Scotland.
+
+      """
+  })
+}
+
+test "a low threshold reaches a contract that barely resembles the form" with scenarios {
+  with_index(() => {
+    import_form_and_contracts()
+    run_all(["review jan/form.txt"])
+    expect output("report jan/dyer.txt --against jan/form.txt --threshold 0.1") == """
+      jan/dyer.txt
+        against: jan/form.txt (0.1166, 7 of 60 sequences)
+        @ line 1 (line 1 of the match)
+          - The Supplier shall deliver the goods to the Buyer's warehouse within thirty days of each order.
+          - The Buyer shall pay each correct invoice in full within sixty days of receiving it.
+          - Each party shall keep the other's information in confidence at all times.
+          + Dyer will lend its van on Fridays for no charge.
+            This Agreement is governed by
+
+      """
+  })
+}
+
+test "a report against the form can be JSON lines" with scenarios {
+  with_index(() => {
+    import_form_and_contracts()
+    run_all(["review jan/form.txt"])
+    expect output("report jan/bolt.txt jan/acme.txt --against jan/form.txt --threshold 0.75 --json")
+      == `{"name":"jan/acme.txt","words":61,"against":{"name":"jan/form.txt","similarity":0.7540,`
+        + `"shared_sequences":46,"total_sequences":61,"is_identical":false},`
+        + `"passages":[{"line":4,"match_line":4,"before":"in confidence at all times.",`
+        + `"removed":[],"added":[{"type":"words","text":"The Buyer may leave if owners change."}],`
+        + `"after":"This Agreement is governed by"}]}`
+        + "\n"
+        + `{"name":"jan/bolt.txt","words":61,"against":null,"passages":null}`
+        + "\n"
+  })
+}
+
+test "a form that show refuses fails in the same way, even with nothing to compare" with scenarios {
+  (form, reason) = each(
+    ("jan", "no document is named jan"),
+    ("jan/sub", "no document is named jan/sub"),
+    ("typo", "no document is named typo"),
+    ("feb/memo", "has been withdrawn"),
+    ("feb/lease", "is damaged"),
+  )
+  with_index(() => {
+    run_all(["import jan jan", "import feb feb", "review jan feb", "withdraw feb/memo"])
+    write_file("ix/segment-2", "ruined\n")
+    refused = run_command("ix show {form}")
+    expect refused.exit_code == 1 and refused.stdout == "" and refused.stderr.contains(reason)
+    expect run_command("ix report {each("jan", "feb")} --against {form}") == refused
+  })
+}
+
+test "the form is left out of its own report, and an import takes no form" with scenarios {
+  with_index(() => {
+    run_all(["import jan jan"])
+    expect run_command("ix report jan/lease --against jan/lease {each("", "--json")}")
+      == CommandResult {}
+    expect run_command("ix import feb feb --against jan/lease").exit_code == 2
+    expect output("list").lines().size == 2
+  })
+}
+
+test "a form can't hide words until it or the contract has been reviewed" with scenarios {
+  with_index(() => {
+    run_all(["import jan jan", "import feb feb"])
+    command = "report feb --against jan/lease"
+    refused = refusal("\"jan/lease\" would hide words that nobody has read; review it first")
+    expect run_command("ix {command} {each("", "--json")}") == refused
+    expect output("{command} --threshold 0.901").lines() == [
+      "feb/lease",
+      "  too far from jan/lease: 100 words to read",
+      "feb/memo",
+      "  too far from jan/lease: 10 words to read",
+    ]
+
+    read = each("jan/lease", "feb/lease")
+    run_all(["review {read}"])
+    expect output("{command} --threshold 0.9009")
+      .starts_with("feb/lease\n  against: jan/lease (0.9009, 91 of 101 sequences)\n")
+    run_all(["review --undo {read}"])
+    expect run_command("ix {command}") == refused
+  })
+}

@@ -1,6 +1,7 @@
-// Writes findings and reading lists, for people or for other programs.
+// Writes findings, comparisons and reading lists, for people or for other programs.
 import json
 import printf
+import ./comparisons { Comparison }
 import ./findings { Finding, Recheck, Resemblance }
 import ./passages { Part, Passage }
 import ./reading_list { Entry }
@@ -96,6 +97,36 @@ fn as_text(finding: Finding) -> Text {
   }
 
   if finding.passages is some(differing) {
+    for passage in differing { add_passage(edit out, passage) }
+  }
+
+  out
+}
+
+pub fn write_comparisons(all: [Comparison], form: Str, is_json: Bool) -> Text {
+  all
+    .map(compared => if is_json {
+      json.encode(compared) + "\n"
+    } else {
+      comparison_text(compared, form)
+    })
+    .join("")
+}
+
+fn comparison_text(comparison: Comparison, form: Str) -> Text {
+  var out = ""
+  add_line(edit out, comparison.name)
+  if comparison.words == 0 { add_line(edit out, no_text_warning) }
+  if comparison.against is some(resemblance) {
+    add_line(edit out, "  against: {describe(resemblance)}")
+  } else {
+    add_line(
+      edit out,
+      "  too far from {form}: {comparison.words.with_noun("word", "words")} to read",
+    )
+  }
+
+  if comparison.passages is some(differing) {
     for passage in differing { add_passage(edit out, passage) }
   }
 
