@@ -1254,3 +1254,125 @@ test "a form can't hide words until it or the contract has been reviewed" with s
     expect run_command("ix {command}") == refused
   })
 }
+
+test "a form's name can't send codes to the terminal" with scenarios {
+  with_index(() => {
+    write_file("odd/a\u{1b}[8m", "words")
+    write_file("odd/b\u{1b}[8m", "words")
+    write_file("odd/c", "other")
+    run_all(["import x odd", "review x"])
+    expect output("report x --against 'x/a\u{1b}[8m'").lines() == [
+      "x/b\u{fffd}[8m",
+      "  against: x/a\u{fffd}[8m (1.0000, 1 of 1 sequences, identical)",
+      "x/c",
+      "  too far from x/a\u{fffd}[8m: 1 word to read",
+    ]
+  })
+}
+
+test "a report against the form needs just its own texts, and no keys" with scenarios {
+  with_index(() => {
+    run_all(["import jan jan", "import feb feb", "import again jan", "review jan again"])
+    command = "report feb --against jan/lease"
+    right = output(command)
+    write_file("ix/segment-1", prose("a", 10))
+    write_file("ix/segment-3", "ruined\n")
+    expect output(command) == right
+
+    write_file("ix/segment-2", "ruined\n")
+    ran = run_command("ix {command}")
+    expect ran.exit_code == 1 and ran.stdout == "" and ran.stderr.contains("is damaged")
+  })
+}
+
+test "a report against an old index's form works" with scenarios {
+  with_index(() => {
+    for (name, contents) in old_index { write_file("ix/{name}", contents) }
+    expect output("report feb/b --against jan/a")
+      == "feb/b\n  against: jan/a (1.0000, 96 of 96 sequences, identical)\n"
+  })
+}
+
+test "a report and a change to its form at once act as if one ran after the other" with scenarios {
+  change = each("withdraw jan/lease", "review --undo jan/lease", "compact")
+  with_index(() => {
+    run_all(["import jan jan", "import feb feb", "review jan"])
+    check_concurrent("ix report feb --against jan/lease", "ix {change}", reads: ["ix list"])
+  })
+}
+
+// What a report against a draft should print, apart from its passages. It's none if the report
+// should be refused.
+fn model_comparisons(
+  drafts: [Draft],
+  named: [Int],
+  form: Int,
+  reviewed: [Int],
+  percent: Int,
+) -> List<Text>? {
+  var lines = List<Text>()
+  for id, draft in drafts {
+    if id == form or not named.has(id) { continue }
+    size = draft.words().size
+    lines.push("x/{id}")
+    if size == 0 {
+      lines.push("  warning: it has no text, so read its original")
+    }
+
+    shared = draft.sequences().intersection(drafts[form].sequences()).size
+    total = draft.sequences().union(drafts[form].sequences()).size
+    if shared * 100 < percent * total {
+      lines.push(
+        "  too far from x/{form}: {size} {if size == 1 { "word" } else { "words" }} to read"
+      )
+      continue
+    }
+
+    if size > 0 and not reviewed.has(form) and not reviewed.has(id) { return none }
+    fraction = "{shared / total}.{(shared * 10_000 / total % 10_000).zero_pad(4)}"
+    note = if draft.words() == drafts[form].words() { ", identical" } else { "" }
+    lines.push("  against: x/{form} ({fraction}, {shared} of {total} sequences{note})")
+  }
+
+  lines
+}
+
+type AnyPercent = Int where 1 <= it <= 100
+
+test "a report against any form is what a plain model gives" (
+  drafts: [Draft; 7],
+  reviewed: Picks,
+  named: Picks,
+  percent: AnyPercent,
+) with scenarios {
+  set_time_limit(120s)
+  with_index(() => {
+    import_drafts(drafts)
+    run_all(["review {draft_names(reviewed)}"])
+    threshold = "{percent / 100}.{(percent % 100).zero_pad(2)}"
+    for form in 0..drafts.size {
+      ran = run_command("ix report {draft_names(named)} --against x/{form} --threshold {threshold}")
+      if model_comparisons(drafts, named, form, reviewed, percent) is some(lines) {
+        expect ran.exit_code == 0
+        expect ran.stdout.lines().filter(line => not is_in_passage(line)).map(line => copy line)
+          == lines
+      } else {
+        expect ran.exit_code == 1 and ran.stdout == "" and ran.stderr.contains("review it first")
+      }
+    }
+  })
+}
+
+fn is_in_passage(line: Str) -> Bool { line.starts_with("  @") or line.starts_with("    ") }
+
+test "a form that is also the match gives the same report" (form: Draft, draft: Draft)
+    with scenarios {
+  with_index(() => {
+    // The shared opening makes the two alike enough for the search to find.
+    write_file("in/form", prose("a", 100) + form.text())
+    write_file("in/other", prose("a", 100) + draft.text())
+    run_all(["import x in", "review x/form"])
+    expect output("report x --against x/form")
+      == output("report x/other").replace("reviewed match:", "against:")
+  })
+}
