@@ -64,6 +64,10 @@ fn main() -> u8 {
   }
 
   claim if result == 0 {
+    every report_against(_, _, _, _) returned text { io.printed() == text.bytes }
+  }
+
+  claim if result == 0 {
     every list_unread(_, _, _) returned text { io.printed() == text.bytes }
   }
 
@@ -118,6 +122,17 @@ fn run(index: Path, command: Command) -> Text {
   }
 
   claim if succeeds and command is :review(_, _) | :withdraw(_) { store.save_catalog returned _ }
+
+  // A report that names a form is against that one, and covers the documents that it names.
+  claim if succeeds and command is :report(names, options, Form { against: some(name) }) {
+    any report_against(opened, ids, form_name, given) returned text {
+      result == text
+        and form_name == name
+        and given == options
+        and every id: Id { ids.has(id) == is_selected(opened.catalog, names, false, id) }
+    }
+  }
+
   claim never uses files except [
     files.read,
     io.lock,
@@ -186,6 +201,24 @@ fn report_on(opened: Store, ids: [Id], options: Report) -> Text {
 }
 
 fn report_against(opened: Store, ids: [Id], form_name: Str, options: Report) -> Text {
+  claim never uses files except [files.read]
+
+  // The form is the document that has this very name, and it hasn't been withdrawn. All the other
+  // documents that were asked for are compared with it.
+  claim before comparisons.with_form(_, chosen, asked, _) {
+    opened.catalog.documents.get(chosen) is some(document)
+      and document.name == form_name
+      and document.status() != :withdrawn
+      and every id: Id { asked.has(id) == (ids.has(id) and id != chosen) }
+  }
+
+  claim if succeeds {
+    any comparisons.with_form(_, _, _, threshold) returned found {
+      threshold == options.threshold
+        and result == report.write_comparisons(found, form_name, options.json)
+    }
+  }
+
   form = select_one(opened.catalog, form_name)
   compared = comparisons.with_form(opened, form, ids.filter(id => id != form), options.threshold)
   report.write_comparisons(compared, form_name, options.json)

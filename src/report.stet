@@ -103,17 +103,47 @@ fn as_text(finding: Finding) -> Text {
   out
 }
 
+// Each word of a document is printed on a line marked +, unless the form has it in the same run.
+pub proof fn no_departure_is_hidden(
+  comparison: Comparison,
+  form: Str,
+  theirs: Words,
+  ours: Words,
+  at: Size,
+) {
+  require at < ours.each.size
+  require comparison.passages is some(shown) and shown == passages.between(theirs, ours)
+  claim passages.was_read(theirs.each, ours.each, at)
+    or prints_word(comparison_text(comparison, form), ours.each[at])
+
+  if comparison.passages is some(all) {
+    prove every passage in all {
+      if passages.has_word(passage.added, ours.each[at]) {
+        prints_word(comparison_text(comparison, form), ours.each[at])
+      }
+    }
+  }
+}
+
 pub fn write_comparisons(all: [Comparison], form: Str, is_json: Bool) -> Text {
-  all
-    .map(compared => if is_json {
-      json.encode(compared) + "\n"
-    } else {
-      comparison_text(compared, form)
-    })
-    .join("")
+  claim every one in all {
+    result.contains(if is_json { comparison_json(one) } else { comparison_text(one, form) })
+  }
+
+  all.map(one => if is_json { comparison_json(one) } else { comparison_text(one, form) }).join("")
+}
+
+fn comparison_json(comparison: Comparison) -> Text {
+  claim json.means(result, comparison)
+
+  json.encode(comparison) + "\n"
 }
 
 fn comparison_text(comparison: Comparison, form: Str) -> Text {
+  claim if comparison.passages is some(differing) {
+    every passage in differing { prints_passage(result, passage) }
+  }
+
   var out = ""
   add_line(edit out, comparison.name)
   if comparison.words == 0 { add_line(edit out, no_text_warning) }
