@@ -2,12 +2,12 @@
 
 An index of contracts for a due diligence team. For each document in a new batch, it finds the
 closest one that has been reviewed, and shows only the passages that differ. It can also list each
-sentence of a batch that nobody has read, once.
+sentence of a batch that nobody has read, once, or compare contracts with your standard form.
 
 ## Using it
 
 `stet build` writes the program to tmp/main. Put that on your PATH as `neardup`. A batch is a folder
-of UTF-8 text files, and sample/ has two.
+of UTF-8 text files, and sample/ has three.
 
     neardup index init
     neardup index import january sample/january
@@ -40,6 +40,7 @@ document has, and `<` and `>` a passage that was moved.
 | `init` | Makes an empty index in the folder INDEX |
 | `import BATCH FOLDER` | Adds the files as BATCH/FILE, and reports on them. It's safe to run again |
 | `report NAME…` | Reports again, against whatever has been reviewed by now |
+| `report NAME… --against FORM` | Compares each of them with the document FORM instead |
 | `unread NAME…` | Lists each unread sentence of the unreviewed documents among them, once |
 | `review NAME…` | Marks documents as reviewed, or with `--undo` as unreviewed |
 | `withdraw NAME…` | Takes documents out of use for good |
@@ -79,6 +80,47 @@ contract has it. So it helps with a first batch too. After the commands above,
 
 A sentence ends at a word that ends in ".", if it has at least 12 words by then and at least 12
 remain. So a heading or a bare "None." stays with its neighbours. Layout doesn't count.
+
+### Comparing with a standard form
+
+A report hides a negotiated clause if the match has it too. With `--against`, one document that you
+name takes the place of every match.
+
+    neardup index import forms sample/forms
+    neardup index review forms/supply.txt
+    neardup index report february --against forms/supply.txt
+
+The change at line 14 is new here, since january/acme.txt has it too.
+
+    february/bolt.txt
+      against: forms/supply.txt (0.7953, 171 of 215 sequences)
+      @ line 7 (line 7 of the match)
+          shall pay a fee of
+        - $12,000
+        + $21,000
+          for each quarter, within sixty
+      @ line 10 (line 10 of the match)
+          correct invoice from the Supplier.
+        < 18 words moved to line 22: Each party shall keep the …
+          The Supplier warrants that the
+      @ line 14 (line 17 of the match)
+          may end this Agreement on
+        - thirty
+        + ninety
+          days' written notice, or at
+      @ line 22 (line 25 of the match)
+          it reasonably can to resume.
+        > 18 words moved from line 10: Each party shall keep the …
+          This Agreement is governed by
+    february/memo.txt
+      too far from forms/supply.txt: 8 words to read
+
+- Review the form first. The report leaves out the words that a contract shares with it, so it fails
+  if that would hide words when neither of the two has been reviewed.
+- A document is too far if it's below `--threshold`. None that meets it is missed, however low it is.
+- The form itself is left out. Only the ordinary report names copies and closer documents.
+- With `--json`, a line has `against` in place of `reviewed_match`, and no `closer_unreviewed`. For a
+  document that's too far, `against` and `passages` are null.
 
 ### Undoing a review
 
@@ -134,6 +176,10 @@ come from templates, and 5 s and 600 MB if no sentence repeats. Undoing 5,000 re
 others follow takes about 4 s in either case. If the contracts share much of their wording without
 resembling each other, it takes up to 13 s and 900 MB, mostly to look for resemblances.
 
+`--against` uses no keys, and compares each document with the form exactly. For 5,000 contracts of
+5,000 words, that takes about 1.5 s and 130 MB if they have some 50 edits each. It took up to 10 s
+and 730 MB at a low threshold, when they differed from the form throughout.
+
 ## What's proved and what's tested
 
 The proofs are about calls that return, so they don't rule out a crash.
@@ -149,8 +195,8 @@ The proofs are about calls that return, so they don't rule out a crash.
   match.
 
 **Nothing that's withdrawn, or below the threshold, is offered.**
-- Proved, of every finding in a report: its match has the name of a reviewed document in the
-  catalog, any closer one has that of an unreviewed document, and the counts of both meet the
+- Proved, of every finding in an ordinary report: its match has the name of a reviewed document in
+  the catalog, any closer one has that of an unreviewed document, and the counts of both meet the
   report's threshold.
 - Only tested: that this threshold is the one on the command line.
 
@@ -193,6 +239,19 @@ a model that compares every pair, and by the built program on 4,000 contracts.
 - Proved: the words that a change removes and those that it adds neither start nor end alike.
 - Only tested: no run of 12 words is printed both as removed and as added. The changes aren't always
   the shortest possible.
+
+**A comparison with the form is exact, and is with the document that you named.**
+- Proved, if the report succeeds and the texts don't change while they're read: the form is the
+  document with that very name, and isn't withdrawn. Every other remaining document that was named is
+  compared with its text. Its counts are exact, it's "identical" just when the words are the same,
+  and it's too far just when its exact fraction is below the threshold.
+- Proved: its passages are those that the form would give as a match, so what's proved of passages
+  above holds for them. They leave out words only if the form or the document itself is reviewed.
+- Proved: each of their `+` and `-` lines is printed, a JSON line holds the whole comparison, and a
+  report that exits with 0 has been written whole. Making it writes to no file.
+- Only tested: that a report is refused only when it should be, that each document comes once and in
+  order, and the text of the `against` and `too far` lines. Drawn batches are compared with a plain
+  model, and the built program is run on 5,000 contracts.
 
 **The reading list has each unread sentence exactly once.**
 - Proved: a text is cut into sentences just as the rule above says, and no word is left out.
