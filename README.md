@@ -182,36 +182,40 @@ and 730 MB at a low threshold, when they differed from the form throughout.
 
 ## What's proved and what's tested
 
-The proofs are about calls that return, so they don't rule out a crash.
+The proofs don't rule out a crash, and they suppose that the index's files don't change while they're
+read. Three things that the rules below rely on are only tested:
+- The text that's read for a document is the one that was imported under its name, and the catalog
+  reads back as it was saved.
+- The names and the threshold that you type are the ones that are used.
+- What's been worked out is printed rightly, with its names, counts, warnings and line numbers, and in
+  order. Where some of the printing is proved, the rule says so.
 
 **Similarities are exact.**
 - Proved: a text's words are all that stands between white space, and its sequences are every run of
-  five of them, or all of a shorter text. A finding's counts are the exact counts for its two texts,
+  five of them, or all of a shorter text. A match's counts are the exact counts for the two texts,
   its similarity is rounded down, and it says "identical" just when the words are the same. A
   similarity meets the threshold just when its exact fraction does.
 - Checked at run time: candidates are compared in a quicker way. Each reported one is counted again
   by the proved comparison, and the program stops if the two differ.
-- Only tested: the quick counts for the candidates that lose, and the text of the line that shows a
-  match.
+- Only tested: the quick counts for the candidates that lose.
 
 **Nothing that's withdrawn, or below the threshold, is offered.**
-- Proved, of every finding in an ordinary report: its match has the name of a reviewed document in
-  the catalog, any closer one has that of an unreviewed document, and the counts of both meet the
-  report's threshold.
-- Only tested: that this threshold is the one on the command line.
+- Proved: in an ordinary report, each match is a reviewed document, each "not yet reviewed" one is
+  unreviewed, neither is withdrawn, and both meet the threshold.
 
 **The match is the closest reviewed candidate.**
-- Proved, for the candidates and counts that the choice is given: the match is reviewed, isn't
-  withdrawn and meets the threshold. No reviewed candidate is closer, and of equally close ones an
-  identical one wins, and then the earliest. The closest earlier unreviewed document is chosen in the
-  same way, and is named just when it's closer than the match, or there's no match.
-- Only tested: how often a text that's similar but not identical becomes a candidate.
+- Proved, of the step that chooses among the candidates: if a reviewed one meets the threshold, the
+  closest is the match. Of equally close ones, an identical one wins, and then the earliest. The
+  closest earlier unreviewed document is chosen in the same way, and is named just when it's closer
+  than the match, or there's no match.
+- Only tested: how often a text that's similar but not identical becomes a candidate, and that the
+  search passes each choice on to the report.
 
-**Identical texts are always found.** Each of these steps is proved:
+**Identical texts are always found.** An ordinary report names a copy if one is earlier or reviewed.
+Each of these steps is proved:
 1. Texts that differ only in white space get the same 32 keys.
 2. Sorting keys into a segment's blocks leaves each one listed there, with its document.
-3. A join gives every remaining document that any segment lists under one of its keys, as long as
-   the files don't change while they're read.
+3. A join gives every remaining document that any segment lists under one of its keys.
 4. A document that's listed under its own keys is grouped with all the others under those keys.
 5. If one of those is an earlier copy that isn't withdrawn, an identical document is named, at any
    threshold.
@@ -229,11 +233,11 @@ a model that compares every pair, and by the built program on 4,000 contracts.
   has a passage, which holds all of its added and removed words in order, spelled out or as a move.
   A move is at least 12 words long, is word for word the same, stays inside one change on each side,
   and overlaps no other.
-- Proved: every `+` and `-` line of a finding's passages is in the report, and a JSON line holds the
-  whole finding. A command that makes a report and exits with 0 has written all of it.
-- Only tested: the order of the printed lines, that a line which repeats is printed each time, the
-  line numbers, the words around a passage, the printed notes of moves, and that a report covers each
-  document that was asked for. One test rebuilds documents from their matches and the printed report.
+- Proved: every `+` and `-` line of a document's passages is in the report, and its JSON line holds
+  all that was found. A command that makes a report and exits with 0 has written all of it.
+- Only tested: that a line which repeats is printed each time, the words around a passage, the printed
+  notes of moves, and that each document that was asked for reaches the report with its passages. One
+  test rebuilds documents from their matches and the printed report.
 
 **Little that has been read is shown again.**
 - Proved: the words that a change removes and those that it adds neither start nor end alike.
@@ -241,30 +245,27 @@ a model that compares every pair, and by the built program on 4,000 contracts.
   the shortest possible.
 
 **A comparison with the form is exact, and is with the document that you named.**
-- Proved, if the report succeeds and the texts don't change while they're read: the form is the
-  document with that very name, and isn't withdrawn. Every other remaining document that was named is
-  compared with its text. Its counts are exact, it's "identical" just when the words are the same,
-  and it's too far just when its exact fraction is below the threshold.
+- Proved, if the report succeeds: the form is the document with that very name, and isn't withdrawn.
+  Every other remaining document that was named is compared with it. A document's counts are exact,
+  it's "identical" just when the words are the same, and it's too far just when its exact fraction is
+  below the threshold.
 - Proved: its passages are those that the form would give as a match, so what's proved of passages
   above holds for them. They leave out words only if the form or the document itself is reviewed.
 - Proved: each of their `+` and `-` lines is printed, a JSON line holds the whole comparison, and a
   report that exits with 0 has been written whole. Making it writes to no file.
-- Only tested: that a report is refused only when it should be, that each document comes once and in
-  order, and the text of the `against` and `too far` lines. Drawn batches are compared with a plain
-  model, and the built program is run on 5,000 contracts.
+- Only tested: that a report is refused only when it should be, and that each document comes once.
+  Random batches are compared with a plain model, and the built program is run on 5,000 contracts.
 
 **The reading list has each unread sentence exactly once.**
 - Proved: a text is cut into sentences just as the rule above says, and no word is left out.
 - Proved: the list covers just the unreviewed documents that were named, once each and in the order
   of `list`. A sentence of theirs is in no passage if a reviewed document has it, and otherwise is
-  listed exactly once. The passages have those sentences' words and no others. This supposes that the
-  texts don't change while they're read.
+  listed exactly once. The passages have those sentences' words and no others.
 - Proved: each line of a passage is printed as a `+` line, and an `unread` that exits with 0 has
   written its whole list. Making the list writes to no file.
-- Only tested: that the printer gives each passage just once and in order, that a sentence is listed
-  where it first occurs, where passages break, the line numbers, `also in`, the warning, the last line
-  and the JSON. Drawn batches are compared with a plain model, and the built program is run on 10,000
-  contracts.
+- Only tested: that each passage is printed just once, that a sentence is listed where it first
+  occurs, where passages break, `also in`, the last line and the JSON. Random batches are compared
+  with a plain model, and the built program is run on 10,000 contracts.
 
 **Only the named documents are marked.**
 - Proved, of every catalog that a command saves: only an import adds documents, and those start
@@ -272,32 +273,32 @@ a model that compares every pair, and by the built program on 4,000 contracts.
   their names stand for and no others, though `review` passes over withdrawn ones, and they succeed
   only if they've saved it. No change to the catalog loses or renames a document, or undoes a
   withdrawal.
-- Only tested: that a catalog reads back as it was saved, that `init` leaves an existing one alone,
-  and which names are accepted or refused.
+- Only tested: that `init` leaves an existing index alone, and which names are accepted or refused.
 
 **An undo names the later reviews that resemble what it undid.**
-- Proved: a new mark comes after all the marks that were there, and no other mark moves in the order.
-  The undo is saved before its list is made. Each document with a "resembles" line is still
-  reviewed, and is given with one that this command made unreviewed and that was marked earlier,
-  unless both marks are from before the index kept their order. Their counts are exact, and meet the
-  list's threshold.
-- Proved, for the candidates and counts that the choice is given: if any such undone document is
-  among them, the closest is chosen, with ties as for a match.
-- Only tested: that the search misses no later review, the list's order, the text of its lines, and
-  that its threshold is the one on the command line. Drawn reviews and undos are compared with a
-  plain model, on a new index and on an old one.
+- Proved: a new mark comes after all the marks that were there, and moves none of them. The undo is
+  saved before its list is made.
+- Proved: a "resembles" line pairs a still-reviewed document with one that this command undid, and
+  their counts are exact and meet the threshold. The undone one was marked first, unless both marks
+  are from before the index kept their order.
+- Proved, of the step that chooses among the candidates: it takes the closest such undone document,
+  with ties as for a match.
+- Only tested: that `compact` keeps the order of the marks. Random reviews and undos are compared with
+  a plain model, at thresholds from 0.6 up.
+- Not always true: that the list is complete. An undo searches as a report does, so it can miss a
+  resemblance, with the chances in the table above. That document stays reviewed with no warning,
+  unless it has a doubtful sentence (bug 1 in REVIEWS.md).
 
 **An undo names every still-reviewed document that has a doubtful sentence.**
-- Proved, if the undo succeeds and the texts don't change while they're read: each such document is
-  in the list that's given to the printer. A document's count is above 0 just when it's one of those.
-- Only tested, against a plain model: the count itself, that no other document gets a "shares" line,
-  that a "resembles" line takes its place, and the order and text of the lines.
+- Proved: an undo that succeeds has found each such document.
+- Only tested, against a plain model: that each gets its line, the number of sentences, that no other
+  document gets a "shares" line, and that a "resembles" line takes its place.
 
-**An import leaves out no file without naming it.** This is only tested, on drawn folders.
+**An import leaves out no file without naming it.** This is only tested, on random folders.
 
 **After `compact` succeeds, every remaining document can be shown and reported on.**
 - Proved: it succeeds, or saves the catalog, only after it has read every remaining text.
-- Only tested, on drawn damage: that it notices and rebuilds damaged keys, that what it writes reads
+- Only tested, on random damage: that it notices and rebuilds damaged keys, that what it writes reads
   back, and that a damaged text leaves the index's files as they were.
 
 **A command happens whole or not at all.**
@@ -306,3 +307,6 @@ a model that compares every pair, and by the built program on 4,000 contracts.
 - Checked at run time: whatever is read from the index is checked against its checksum.
 - Only tested: a simulated kill, power loss and disk failure at a command's file operations, and
   commands that run at the same time.
+- Not proved: which files are deleted. Each command that changes the index first deletes the segments
+  that the catalog doesn't list, even if it then fails. So restore a backup of the whole folder, and
+  never of the catalog alone (bug 2 in REVIEWS.md).
