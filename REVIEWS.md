@@ -84,3 +84,94 @@ hurt a user.
 - A segment or catalog cut short, 60 rounds of killing `import` and `compact`, and eight commands at once.
 - Size: 5,000 contracts with all their clauses shuffled (import 15 s, `--against` 3 s), documents of a
   million words (under 1 s), a form of 100,000 words, repetitive tables, and 20,000 empty scans (3 s).
+
+## 2027-01-08, at 33e2be4
+
+Two more bugs, both seen on the built program. Bugs 1 and 2 weren't tried again, as no code has changed.
+
+### Bug 3: if the index's path is switched during a command, the index that's now there is destroyed
+
+**Input.** A team reaches its index through a link, and points that at another index while an import
+runs. `big` has 5,000 contracts of 5,000 words.
+
+    neardup a init
+    neardup b init
+    neardup b import jan sample/january
+    neardup b import feb sample/february
+    neardup b review jan
+    ln -s a current
+    neardup current import big big & sleep 0.1; ln -sfn b current; wait
+
+**Right answer.** The import finishes in `a`, or fails and adds nothing. Either way `b` keeps its
+documents and marks. README.md says that a command happens whole or not at all, and that no change to
+the catalog loses a document.
+
+**What it did,** in 5 of 5 runs. It said "imported 5,000 documents", and then exited with 1, saying that
+segment-1 is damaged. `a` lists nothing. `b` lists only `big`, whose texts it doesn't have, and its own
+three documents and its mark are gone. The next `review` on `b` deleted february's texts too.
+
+No link is needed. I restored a backup of the whole folder, as README.md advises, while `compact` ran:
+
+    neardup ix init
+    neardup ix import jan sample/january
+    neardup ix import big big
+    cp -r ix backup
+    neardup ix compact & sleep 0.1; mv ix ix.old; mv backup ix; wait
+
+In 1 of 3 runs, and again on a larger index, `compact` exited with 0 and said nothing, having deleted
+every segment of the restored backup. Only ix.old still worked. The other two runs failed harmlessly.
+
+### Bug 4: once 250 clauses are renumbered, a report shows false changes and moves, and can hide a real change
+
+**Input.** The contract adds one clause at the top, which renumbers the rest, and changes one amount.
+
+    mkdir f b
+    awk 'BEGIN { for (i = 1; i <= 300; i++) print "The Supplier shall deliver", i % 7 + 2,
+      "crates to the depot within thirty days of each order, at its own risk and cost." }' > rows
+    nl -w1 -s'. ' rows > f/form.txt
+    (echo "The Buyer may end this Agreement at once."; sed '100s/4 crates/5 crates/' rows) |
+      nl -w1 -s'. ' > b/a.txt
+    neardup ix init
+    neardup ix import f f
+    neardup ix review f
+    neardup ix import b b
+    neardup ix report b --against f/form.txt
+
+**Right answer.** The new clause, the new numbers, and 4 crates changed to 5 at line 101. Nothing has
+moved. That's just what it prints with 245 rows in place of 300.
+
+**What it did.** It showed 297 changed amounts and a move from line 1 to line 300, and nothing at line
+101. The real change is hidden because the form's next clause has the new amount. The ordinary report
+is the same, and so is the fault with 250 rows.
+
+The false moves don't need repetitive text. I numbered 300 different sentences from software licences
+(12,000 words), and added one at the top. The report said that 64 of them had moved, as in
+`> 33 words moved from line 24`, though their order is the same. With 240 it named none.
+
+README.md allows that the changes "aren't always the shortest possible", and rule 5 holds to the letter.
+But it says that `<` and `>` mark a passage that was moved, and offers `report` as the way to see what a
+contract reorders. A reviewer can't tell a real move or change from these.
+
+### For the owner to decide
+
+- **A scan with only a stamp passes for one that has been read.** If a lease and a loan both come out as
+  `Scanned with CamScanner`, and the lease is reviewed, the loan is "identical" with no warning, and
+  `unread` doesn't name it at all. The same goes for pages that hold only byte-order marks. Should a
+  very short text get the warning for no text?
+- **`compact` can make the texts readable by others.** After `chmod 600 ix/*`, the catalog kept that
+  mode, but the new segment with every contract had 644. Only the folder's mode keeps them private.
+- **Direction marks are printed as U+FFFD,** so Hebrew or Arabic text may show `�100`. That's safe, but
+  README.md and NOTES.md say that invisible characters are printed as they are.
+
+### What else was tried, with no bug found
+
+- Passages past 500 changed words: a text repeated up to 50 times with a term renamed or a clause added,
+  renumbering in the style 1.1 (400 clauses), real revisions of two licences, 20,000 rows put in another
+  order, and tables of zeros or of yes and no.
+- Batches named `help`, `.`, `..` or `-b`, a folder given as `.` or `..` or with a dot name, repeated,
+  shortened and misplaced options, UTF-16 text, `show` on a terminal, and a path that's too long.
+- Closed standard streams, too few file handles, a file that can't grow, a batch's file removed or added
+  during its import, an index inside another, and a copy of an index made of hard links.
+- Size: 100,000 short documents (2 s), 20,000 names in one `review` (3 s), a document of 20 million words
+  against its match (14 s), 1,500 batches, and 5,000 contracts of 10,000 words with 150 scanning errors
+  each against 5,000 more (30 s).
