@@ -394,6 +394,8 @@ table History   | commands: Str                       | segment: Str {
   all_erased    | "withdraw jan,compact"              | "ix/segment-2"
 }
 
+fn saved_catalog() -> List<u8> { read_file_bytes("ix/catalog") else panic("init wrote it") }
+
 fn index_files() -> List<List<u8>?> {
   [read_file_bytes("ix/catalog")] + List.filled_by(5, n => read_file_bytes("ix/segment-{n}"))
 }
@@ -450,6 +452,21 @@ test "whatever fails, compacting loses nothing" with scenarios {
   with_index(() => {
     run_all(["import jan jan", "import feb feb", "review jan", "withdraw jan/sub"])
     check_all_or_nothing("ix compact", reads: ["ix list", "ix report jan feb"])
+  })
+}
+
+test "compacting under a catalog from before the last time fails, and deletes nothing"
+    with scenarios {
+  with_index(() => {
+    run_all(["import jan jan", "import feb feb"])
+    older = saved_catalog()
+    run_all(["compact"])
+    newer = saved_catalog()
+
+    write_file("ix/catalog", older)
+    expect run_command("ix compact").exit_code == 1
+    write_file("ix/catalog", newer)
+    expect output("show jan/lease") == prose("a", 10)
   })
 }
 
@@ -1011,7 +1028,7 @@ test "an old mark comes before a new one that shares its sentence" with scenario
 
 // Makes the marks of an index that has only jan like those from before marks had an order.
 fn forget_order_of_marks() {
-  saved = Catalog.decode(read_file_bytes("ix/catalog") else panic("init wrote it"), "catalog")
+  saved = Catalog.decode(saved_catalog(), "catalog")
   documents = saved.documents.map(document => Document { ..document, review_number: 0 })
   var unordered = Catalog.empty()
   unordered.add_batch("jan", saved.batches["jan"], documents, saved.segments[0].directory)
