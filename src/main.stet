@@ -133,6 +133,12 @@ fn run(index: Path, command: Command) -> Text {
     }
   }
 
+  // Only compact deletes segments, and no command writes one under a name that's taken.
+  claim before Store.remove_garbage(_) { command is :compact }
+  claim before segment.seal(path, _) {
+    last io.exists(checked) returned false and checked.display() == path.display()
+  }
+
   claim never uses files except [
     files.read,
     io.lock,

@@ -1,7 +1,7 @@
 // These tests run the real main on a simulated machine.
 import server/scenarios {
-  CommandResult, check_all_or_nothing, check_concurrent, count_files_containing, read_file_bytes,
-  remove_file, run_command, write_file,
+  CommandResult, check_all_or_nothing, check_concurrent, count_files_containing, main_host,
+  read_file_bytes, remove_file, run_command, write_file,
 }
 
 // Returns lines of ten words each, such as "a0 a1 … a9", with no word repeated.
@@ -467,6 +467,68 @@ test "compacting under a catalog from before the last time fails, and deletes no
     expect run_command("ix compact").exit_code == 1
     write_file("ix/catalog", newer)
     expect output("show jan/lease") == prose("a", 10)
+  })
+}
+
+table Change | arguments: Str {
+  init       | "init"
+  add        | "import copy jan"
+  add_other  | "import more feb"
+  review     | "review jan"
+  undo       | "review --undo jan"
+  withdraw   | "withdraw jan/sub"
+  refused    | "review typo"
+  compact    | "compact"
+}
+
+// The files that are in a folder, by name.
+fn files_in(folder: Str) -> Map<Text, List<u8>> {
+  main_host().edit_disk(
+    disk => Map.of_pairs(
+      disk.files.filter_map(
+        (path, contents) => (copy try path.strip_prefix("{folder}/"), copy contents)
+      )
+    )
+  )
+}
+
+fn segment_files() -> Map<Text, List<u8>> { files_in("ix").filter((name, _) => name != "catalog") }
+
+// Before each change, one of the earlier catalogs may be put back.
+type Restores = List<(u8?, Change)> where it.size <= 6
+
+test "whichever catalog is in place, only a compact that succeeds destroys a segment" (
+  steps: Restores,
+) with scenarios {
+  set_time_limit(120s)
+  with_index(() => {
+    var catalogs: List<List<u8>> = [saved_catalog()]
+    for batch in ["jan", "feb"] {
+      run_all(["import {batch} {batch}"])
+      catalogs.push(saved_catalog())
+    }
+
+    for (restored, change) in steps {
+      if restored is some(pick) {
+        write_file("ix/catalog", catalogs[Int(pick) % catalogs.size])
+      }
+
+      before = segment_files()
+      ran = run_command("ix {change.arguments}")
+      after = segment_files()
+      catalogs.push(saved_catalog())
+
+      expect after.all((name, contents) => not before.has(name) or before[name] == contents)
+      if change == :compact and ran.exit_code == 0 {
+        saved = Catalog.decode(saved_catalog(), "catalog")
+        expect after.keys() == saved.segments.map(sealed => "segment-{sealed.number}")
+        for document in saved.documents {
+          if document.status() != :withdrawn { run_all(["show {document.name}"]) }
+        }
+      } else {
+        expect before.all((name, _) => after.has(name))
+      }
+    }
   })
 }
 
