@@ -26,6 +26,8 @@
 12. An undo names every still-reviewed document that has a doubtful sentence.
 13. When I'm shown a comparison with the form, its counts are exact, and it's with the document that
     I named. No document that meets the threshold is missed, however low that is.
+14. Only `compact` deletes a sealed segment, and only once every remaining text is safely stored. No
+    command overwrites one.
 
 ## Other rules
 - Only `review` makes a document reviewed, and all reviewers share that one mark.
@@ -84,5 +86,6 @@
 - A damaged text fails each command that needs it, until its document is withdrawn.
 - `compact` needs every remaining text, even with nothing to merge or erase. If one is damaged or
   missing, it exits with 1 and leaves the index as it was. It rebuilds damaged keys without a word.
+- A `compact` that succeeds erases unlisted segments without a word, even with nothing to merge.
 - A command that changes the index waits for the others, and they wait for it.
 - Control characters are shown as U+FFFD, except in JSON, and by `show` to a file or a pipe.

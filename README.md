@@ -148,6 +148,8 @@ any threshold.
 - An undo's list goes one step. A document that leaned only on a listed one appears when you undo
   that one.
 - Keep that list, since undoing the same documents again prints nothing.
+- A `compact` that succeeds erases every segment that the catalog doesn't list, such as a killed
+  import's. So if you put back an older catalog, you can return to the newer one only until then.
 - Words are split only at white space, so near copies in Chinese, Japanese or Thai may be missed.
 - Invisible characters, such as a zero-width space, are printed as they are. So a `-` word and a `+`
   word can look alike.
@@ -307,6 +309,8 @@ a model that compares every pair, and by the built program on 4,000 contracts.
 - Checked at run time: whatever is read from the index is checked against its checksum.
 - Only tested: a simulated kill, power loss and disk failure at a command's file operations, and
   commands that run at the same time.
-- Not proved: which files are deleted. Each command that changes the index first deletes the segments
-  that the catalog doesn't list, even if it then fails. So restore a backup of the whole folder, and
-  never of the catalog alone (bug 2 in REVIEWS.md).
+
+**Only `compact` destroys stored texts.**
+- Proved: no other command runs the step that deletes segments, and `compact` does so only after it
+  has read every remaining text. A segment is written only under a name that was just seen to be free.
+- Only tested, on random histories in which older catalogs are put back: which files are deleted.

@@ -102,6 +102,8 @@ pub fn Catalog.reviewed(self) -> List<Id> {
   List<Id>.filled_by(@documents.size, id => id).filter(id => @status(id) == :reviewed)
 }
 
+pub fn Catalog.skip_segment(edit self) { @next_segment += 1 }
+
 // Adds the documents that were sealed in segment `next_segment`.
 pub fn Catalog.add_batch(
   edit self,

@@ -1,6 +1,7 @@
 // The neardup command.
 import cli
 import error
+import file_changes
 import io
 import printf
 import ./catalog { Catalog, Document, Id, Status }
@@ -134,19 +135,20 @@ fn run(index: Path, command: Command) -> Text {
   }
 
   // Only compact deletes segments, and no command writes one under a name that's taken.
-  claim before Store.remove_garbage(_) { command is :compact }
+  claim before Store.remove_unlisted(_) { command is :compact }
   claim before segment.seal(path, _) {
     last io.exists(checked) returned false and checked.display() == path.display()
   }
 
   claim never uses files except [
     files.read,
+    file_changes.remove_temps,
     io.lock,
     io.make_folders,
     io.sync,
     segment.seal,
     store.save_catalog,
-    Store.remove_garbage,
+    Store.remove_unlisted,
   ]
 
   match command {

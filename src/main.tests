@@ -440,11 +440,25 @@ test "compacting doesn't rewrite a sound index that has nothing to merge or eras
 
 test "whatever fails, damaged keys are rebuilt whole or not at all" with scenarios {
   with_index(() => {
-    reported = output("import jan jan")
+    run_all(["import jan jan"])
     write_file("ix/segment-1", prose("a", 10) + prose("b", 10))
     check_all_or_nothing("ix compact", reads: ["ix show jan/lease", "ix report jan"])
+  })
+}
+
+test "wherever the disk fails a compact, the next rebuilds the keys and leaves one segment"
+    with scenarios {
+  with_index(() => {
+    reported = output("import jan jan")
+    write_file("ix/segment-1", prose("a", 10) + prose("b", 10))
+    passed = each(0..=25)
+    main_host().edit_disk(disk => { disk.failing_changes = [passed] })
+    ran = run_command("ix compact")
+    if passed == 25 { expect ran.exit_code == 0 }  // So no change was left out.
+
+    main_host().edit_disk(disk => { disk.failing_changes = [] })
     run_all(["compact"])
-    expect output("report jan") == reported
+    expect output("report jan") == reported and segment_files().size == 1
   })
 }
 
@@ -467,6 +481,21 @@ test "compacting under a catalog from before the last time fails, and deletes no
     expect run_command("ix compact").exit_code == 1
     write_file("ix/catalog", newer)
     expect output("show jan/lease") == prose("a", 10)
+  })
+}
+
+test "a killed import's segment stays until compact, even with nothing to merge" with scenarios {
+  with_index(() => {
+    run_all(["import jan jan"])
+    uncommitted = saved_catalog()
+    run_all(["import feb feb"])
+    write_file("ix/catalog", uncommitted)
+
+    (command, left) = each(("review jan", "segment-1"), ("import feb feb", "segment-4"))
+    run_all([command])
+    expect segment_files().has("segment-2")
+    run_all(["compact"])
+    expect segment_files().keys() == [left]
   })
 }
 

@@ -2,7 +2,7 @@
 //
 // A change seals its segment first and saves the catalog last. So whenever it's stopped, the
 // catalog is the old one or the new one, and all that it lists is there. A segment that isn't
-// listed is garbage, which the next change removes.
+// listed may be a killed import's, or a newer catalog's, so it stays until a compaction succeeds.
 import cores
 import error
 import file_changes
@@ -45,7 +45,7 @@ pub fn Store.open_to_change(folder: Path) -> Store {
 
   // A run that was killed may have saved this catalog without making it durable.
   io.sync(folder)
-  store.remove_garbage()
+  _ = file_changes.remove_temps(folder)
   store
 }
 
@@ -65,8 +65,7 @@ fn load_catalog(folder: Path) -> Catalog {
 
 fn save_catalog(folder: Path, saved: Catalog) { io.save("{folder}/catalog", saved.encode()) }
 
-fn Store.remove_garbage(self) {
-  _ = file_changes.remove_temps(@folder)
+fn Store.remove_unlisted(self) {
   listed = Set.of(@catalog.segments.map(sealed => Int(sealed.number)))
   for name in io.list_names(@folder) {
     digits = name.strip_prefix(segment_prefix) else continue
@@ -76,6 +75,12 @@ fn Store.remove_garbage(self) {
 }
 
 fn Store.segment_path(self, number: Int) -> Path { "{@folder}/segment-{number}" }
+
+// Moves the catalog's `next_segment` past any that are there though it doesn't list them.
+fn Store.free_segment_number(edit self) -> Size {
+  while io.exists(@segment_path(@catalog.next_segment)) { @catalog.skip_segment() }
+  @catalog.next_segment
+}
 
 pub fn Store.text(self, id: Id) -> Text {
   document = @catalog.documents[id]
@@ -139,7 +144,7 @@ pub fn Store.import_batch(edit self, name: Str, source: Path) -> Bool {
     fail error.other("there's already a batch named {name}, with other contents")
   }
 
-  number = @catalog.next_segment
+  number = @free_segment_number()
   var documents = List<Document>(), digest = [u8(0); 32]
   directory = segment.seal(@segment_path(number), add_text => {
     var postings = List<Posting>()
@@ -181,16 +186,21 @@ pub fn Store.withdraw(edit self, ids: [Id]) {
 }
 
 // Rewrites the index as one segment, which leaves out the withdrawn documents' texts and keys.
-// Its keys are made afresh from the texts, so this mends damaged ones.
+// Its keys are made afresh from the texts, so this mends damaged ones. All other segments are
+// removed.
 pub fn Store.compact(edit self) {
   // The old segments stay until the new one has been sealed and committed.
   claim before save_catalog(_, _) { segment.seal returned _ }
-  claim before Store.remove_garbage(_) { save_catalog returned _ }
-  claim never uses files except [files.read, segment.seal, save_catalog, Store.remove_garbage]
+  claim before Store.remove_unlisted(kept) {
+    save_catalog returned _ or kept.catalog.segments == old @catalog.segments
+  }
 
-  // It succeeds only if every remaining text could be read, and until then it saves nothing.
+  claim never uses files except [files.read, segment.seal, save_catalog, Store.remove_unlisted]
+
+  // It succeeds only if every remaining text could be read, and until then it changes nothing.
   claim if succeeds { has_read_all(old @catalog.documents) }
   claim before save_catalog(_, _) { has_read_all(old @catalog.documents) }
+  claim before Store.remove_unlisted(_) { has_read_all(old @catalog.documents) }
 
   remaining = List<Id>
     .filled_by(@catalog.documents.size, id => id)
@@ -202,17 +212,18 @@ pub fn Store.compact(edit self) {
       _ = @text(id)
     }
 
-    return
+    return @remove_unlisted()
   }
 
   var extents = Map<Id, Extent>()
-  directory = segment.seal(@segment_path(@catalog.next_segment), add_text => {
+  number = @free_segment_number()
+  directory = segment.seal(@segment_path(number), add_text => {
     @copy_texts(remaining, edit extents, add_text)
   })
 
   @catalog.replace_segments(extents, directory)
   save_catalog(@folder, @catalog)
-  @remove_garbage()
+  @remove_unlisted()
 }
 
 // Adds these documents' texts to a new segment, and returns their postings.

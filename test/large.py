@@ -82,8 +82,10 @@ for name in reviewed:
         shared, total = counts(ours, theirs)
         assert shared * match["total_sequences"] <= match["shared_sequences"] * total
 
+# A killed import may have left a segment, whose number isn't used again.
+sealed = sum(name.startswith("segment-") for name in os.listdir("index"))
 run("compact")
-assert sorted(os.listdir("index")) == ["catalog", "segment-3"]
+assert sorted(os.listdir("index")) == ["catalog", f"segment-{sealed + 1}"]
 assert run("report", "new", "--json") == report
 
 # Each new document was reviewed from its match, so undoing the old batch lists it with that match.
