@@ -1,4 +1,5 @@
 // These tests run the real main on a simulated machine.
+import sim
 import server/scenarios {
   CommandResult, check_all_or_nothing, check_concurrent, count_files_containing, main_host,
   read_file_bytes, remove_file, run_command, write_file,
@@ -558,6 +559,26 @@ test "whichever catalog is in place, only a compact that succeeds destroys a seg
         expect before.all((name, _) => after.has(name))
       }
     }
+  })
+}
+
+test "a backup that's moved into place during compact is left alone" with scenarios {
+  with_index(() => {
+    run_all(["import jan jan", "import feb feb"])
+    backup = files_in("ix")
+    for name, contents in backup { write_file("backup/{name}", contents) }
+
+    (_, switched) = sim.pause_at_file_operation(
+      10,
+      1m,
+      () => run_command("ix compact"),
+      _ => {
+        io.rename("ix", "ix.old")
+        io.rename("backup", "ix")
+      },
+    )
+
+    expect switched is not none and files_in("ix") == backup
   })
 }
 
