@@ -4,6 +4,7 @@ import error
 import file_changes
 import io
 import printf
+import ./batch { each_document }
 import ./catalog { Catalog, Document, Id, Status }
 import ./comparisons
 import ./findings
@@ -149,6 +150,26 @@ fn run(index: Path, command: Command) -> Text {
     segment.seal,
     store.save_catalog,
     Store.remove_unlisted,
+  ]
+
+  // The index's path may lead elsewhere at any moment. So it's followed just once, and all else but
+  // a batch is reached through the open folder.
+  claim io.Folder.open_or_create.calls.size + io.Folder.open_to_edit.calls.size + io.Folder.open_to_read.calls.size <= 1
+  claim never uses files except [
+    each_document,
+    io.File.read_all,
+    io.File.read_exact,
+    io.Folder.exists,
+    io.Folder.list_names,
+    io.Folder.lock,
+    io.Folder.open,
+    io.Folder.open_or_create,
+    io.Folder.open_to_edit,
+    io.Folder.open_to_read,
+    io.Folder.remove,
+    io.Folder.save,
+    io.Folder.save_with,
+    io.Folder.sync,
   ]
 
   match command {

@@ -1,4 +1,5 @@
 // These tests run the real main on a simulated machine.
+import file_details
 import sim
 import server/scenarios {
   CommandResult, check_all_or_nothing, check_concurrent, count_files_containing, main_host,
@@ -579,6 +580,51 @@ test "a backup that's moved into place during compact is left alone" with scenar
     )
 
     expect switched is not none and files_in("ix") == backup
+  })
+}
+
+// Runs a command on a copy of an index, and returns the outcome and the files that it leaves.
+fn run_on_copy(folder: Str, command: Str) -> (CommandResult, Map<Text, List<u8>>) {
+  for name, contents in files_in(folder) { write_file("{folder}.copy/{name}", contents) }
+  (run_command("{folder}.copy {command}"), files_in("{folder}.copy"))
+}
+
+test "whenever its link is switched, a command finishes in the index that it opened"
+    with scenarios {
+  set_time_limit(120s)
+  command = each(
+    "init",
+    "import copy jan",
+    "report feb",
+    "report feb --against jan/lease",
+    "unread feb",
+    "review feb",
+    "review --undo jan",
+    "withdraw jan",
+    "list",
+    "show jan/lease",
+    "compact",
+  )
+  operation = each(1..=100)
+  with_index(() => {
+    run_all(["import jan jan", "review jan", "import feb feb", "review feb/lease"])
+    for (name, contents) in old_index { write_file("other/{name}", contents) }
+    file_details.make_symlink("ix", "current")
+    file_details.make_symlink("other", "next")
+
+    (ours, our_files) = run_on_copy("ix", command)
+    (theirs, their_files) = run_on_copy("other", command)
+    in_ours = (ours, our_files, files_in("other"))
+    in_theirs = (theirs, files_in("ix"), their_files)  // If the switch comes before it opens one.
+    (ran, switched) = sim.pause_at_file_operation(
+      operation,
+      1m,
+      () => run_command("current {command}"),
+      _ => io.rename("next", "current"),
+    )
+
+    expect [in_ours, in_theirs].has((ran, files_in("ix"), files_in("other")))
+    if operation == 100 { expect switched is none }  // So no operation was left out.
   })
 }
 
