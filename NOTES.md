@@ -28,6 +28,7 @@
     I named. No document that meets the threshold is missed, however low that is.
 14. Only `compact` deletes a sealed segment, and only once every remaining text is safely stored. No
     command overwrites one.
+15. No command touches an index other than the one that it opened.
 
 ## Other rules
 - Only `review` makes a document reviewed, and all reviewers share that one mark.
@@ -87,5 +88,6 @@
 - `compact` needs every remaining text, even with nothing to merge or erase. If one is damaged or
   missing, it exits with 1 and leaves the index as it was. It rebuilds damaged keys without a word.
 - A `compact` that succeeds erases unlisted segments without a word, even with nothing to merge.
+- The index's folder may be reached through a link, but its catalog and segments can't be links.
 - A command that changes the index waits for the others, and they wait for it.
 - Control characters are shown as U+FFFD, except in JSON, and by `show` to a file or a pipe.

@@ -311,6 +311,13 @@ a model that compares every pair, and by the built program on 4,000 contracts.
   commands that run at the same time.
 
 **Only `compact` destroys stored texts.**
-- Proved: no other command runs the step that deletes segments, and `compact` does so only after it
-  has read every remaining text. A segment is written only under a name that was just seen to be free.
-- Only tested, on random histories in which older catalogs are put back: which files are deleted.
+- Proved: other commands delete nothing but unfinished saves, and `compact` deletes segments only
+  after it has read every remaining text. A segment is written only under a name that was just seen to
+  be free.
+- Only tested, on random histories in which older catalogs are put back: which segments `compact`
+  deletes.
+
+**A command stays in the index that it opened,** even if its folder is moved or its link is switched.
+- Proved: a command opens at most one folder as an index, and uses no other path except to read a batch.
+- Only tested, with a link that's switched at each of a command's file operations: that the command
+  finishes as it would have, and the other index is untouched.

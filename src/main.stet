@@ -1,7 +1,7 @@
 // The neardup command.
 import cli
 import error
-import file_changes
+import file_trees
 import io
 import printf
 import ./batch { each_document }
@@ -110,6 +110,12 @@ spec fn is_outcome(command: Command, before: [Document], after: [Document]) -> B
     }
 }
 
+spec fn has_opened_a_folder() -> Bool {
+  io.Folder.open_or_create returned _
+    or io.Folder.open_to_edit returned _
+    or io.Folder.open_to_read returned _
+}
+
 // Returns what to print.
 fn run(index: Path, command: Command) -> Text {
   // Only review and withdraw change a status, and just that of the documents that they name. Only
@@ -136,25 +142,31 @@ fn run(index: Path, command: Command) -> Text {
   }
 
   // Only compact deletes segments, and no command writes one under a name that's taken.
-  claim before Store.remove_unlisted(_) { command is :compact }
-  claim before segment.seal(path, _) {
-    last io.exists(checked) returned false and checked.display() == path.display()
+  claim before io.Folder.remove(_, name, _) {
+    command is :compact or file_trees.is_unfinished(name)
+  }
+
+  claim before segment.seal(_, name, _) {
+    last io.Folder.exists(_, checked) returned false and checked == name
   }
 
   claim never uses files except [
     files.read,
-    file_changes.remove_temps,
-    io.lock,
-    io.make_folders,
-    io.sync,
+    io.Folder.lock,
+    io.Folder.open_or_create,
+    io.Folder.open_to_edit,
+    io.Folder.sync,
     segment.seal,
     store.save_catalog,
+    Store.remove_unfinished,
     Store.remove_unlisted,
   ]
 
   // The index's path may lead elsewhere at any moment. So it's followed just once, and all else but
   // a batch is reached through the open folder.
-  claim io.Folder.open_or_create.calls.size + io.Folder.open_to_edit.calls.size + io.Folder.open_to_read.calls.size <= 1
+  claim before io.Folder.open_or_create(_) { not has_opened_a_folder() }
+  claim before io.Folder.open_to_edit(_) { not has_opened_a_folder() }
+  claim before io.Folder.open_to_read(_) { not has_opened_a_folder() }
   claim never uses files except [
     each_document,
     io.File.read_all,

@@ -501,6 +501,14 @@ test "a killed import's segment stays until compact, even with nothing to merge"
   })
 }
 
+test "a change removes a file that a killed run didn't finish" with scenarios {
+  with_index(() => {
+    write_file("ix/.segment-1.0123456789abcdef.saving~", "some words")
+    run_all(["compact"])
+    expect files_in("ix").keys() == ["catalog"]
+  })
+}
+
 table Change | arguments: Str {
   init       | "init"
   add        | "import copy jan"
@@ -605,7 +613,7 @@ test "whenever its link is switched, a command finishes in the index that it ope
     "show jan/lease",
     "compact",
   )
-  operation = each(1..=100)
+  operation = each(1..=150)
   with_index(() => {
     run_all(["import jan jan", "review jan", "import feb feb", "review feb/lease"])
     for (name, contents) in old_index { write_file("other/{name}", contents) }
@@ -624,7 +632,7 @@ test "whenever its link is switched, a command finishes in the index that it ope
     )
 
     expect [in_ours, in_theirs].has((ran, files_in("ix"), files_in("other")))
-    if operation == 100 { expect switched is none }  // So no operation was left out.
+    if operation == 150 { expect switched is none }  // So no operation was left out.
   })
 }
 

@@ -66,11 +66,12 @@ type Written { size: Size = 0, contents: ProofOnly<List<u8>> = proof_only([]) }
 // Writes a whole segment durably, and returns where its directory is. `fill` passes each text to
 // the function that it's given, and then returns the postings in any order.
 pub fn seal<E>(
-  path: Path,
+  folder: io.Folder,
+  name: Str,
   fill: fn(fn([u8]) -> Extent fails io.Error) -> List<Posting> fails E | io.Error,
 ) -> Extent {
   var written = Written {}, directory: Extent? = none
-  io.save_with(path, write => {
+  folder.save_with(name, write => {
     postings = fill(text => append(text, edit written, write))
     directory = append_postings(postings, edit written, write)
   })

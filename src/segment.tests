@@ -2,6 +2,8 @@ import system { FakeDisk }
 
 with Fs, Disk, FileInfo, FileControl = FakeDisk.new()
 
+fn here() -> io.Folder { io.Folder.open_to_edit(".") }
+
 fn joined(directory: Extent, keys: [Int]) -> List<(Int, Int)> {
   var buckets = List.filled(keys.size, List<Size>()), pairs = List<(Int, Int)>()
   join(io.open("segment"), directory, keys, edit buckets)
@@ -25,19 +27,22 @@ test "a join finds just the postings of its keys" (runs: List<(u8, u8)>, wanted:
   expected = postings
     .filter(posting => keys.has(posting.key))
     .map(posting => (posting.key, Int(posting.document)))
-  expect joined(seal("segment", _ => postings), keys) == expected.sorted()
+  expect joined(seal(here(), "segment", _ => postings), keys) == expected.sorted()
 }
 
 test "a key is found at either edge of a block, and alone in the last one" {
-  directory =
-    seal("segment", _ => List.filled_by(1025, at => Posting { key: 1024 - at, document: at }))
+  directory = seal(here(), "segment", _ => List.filled_by(1025, at => Posting {
+    key: 1024 - at,
+    document: at,
+  }))
+
   for key in [0, 511, 512, 1023, 1024] { expect joined(directory, [key]) == [(key, 1024 - key)] }
   expect joined(directory, [-1, 1025]) == []
 }
 
 test "texts read back" (texts: List<Text>) {
   var extents = List<Extent>()
-  _ = seal("segment", add => {
+  _ = seal(here(), "segment", add => {
     for text in texts { extents.push(add(text)) }
     []
   })
@@ -48,7 +53,7 @@ test "texts read back" (texts: List<Text>) {
 
 test "damage to any byte is noticed, and so is a cut" (position: u8, is_cut: Bool) {
   var extents = List<Extent>()
-  directory = seal("segment", add => {
+  directory = seal(here(), "segment", add => {
     extents.push(add("some words"))
     [Posting { key: 7, document: 0 }]
   })
@@ -65,7 +70,8 @@ test "damage to any byte is noticed, and so is a cut" (position: u8, is_cut: Boo
 }
 
 test "a check of the keys notices damage in every block" {
-  directory = seal("segment", _ => List.filled_by(1025, at => Posting { key: at, document: at }))
+  directory =
+    seal(here(), "segment", _ => List.filled_by(1025, at => Posting { key: at, document: at }))
   expect check_keys(io.open("segment"), directory) succeeds
 
   extent = read_record<Directory>(io.open("segment"), directory).blocks[each(0..3)].extent

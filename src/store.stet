@@ -5,7 +5,6 @@
 // listed may be a killed import's, or a newer catalog's, so it stays until a compaction succeeds.
 import cores
 import error
-import file_changes
 import file_trees
 import io
 import ./batch
@@ -18,74 +17,96 @@ const segment_prefix = "segment-"
 // Only this many texts are in memory at once.
 const texts_at_once = 128
 
-// The folder stays locked until the store is dropped.
-pub type Store { folder: Path, lock: io.Lock, pub readonly catalog: Catalog }
+// The folder stays open and locked until the store is dropped. There's no path here, since that may
+// come to lead to another index.
+pub type Store { folder: io.Folder, lock: io.Lock, pub readonly catalog: Catalog }
 
 // Makes an empty index, unless there's one already.
-pub fn create(folder: Path) {
-  io.make_folders(folder)
-  _lock = io.lock("{folder}/")
-  if io.exists("{folder}/catalog") {
+pub fn create(path: Path) {
+  folder = io.Folder.open_or_create(path)
+  _lock = folder.lock()
+  if folder.exists("catalog") {
     _ = load_catalog(folder)
-    return io.sync(folder)
+    return folder.sync()
   }
 
   // A change removes files, so the folder mustn't be one that's used for anything else.
-  if io.list_names(folder).any(name => not file_trees.is_unfinished(name)) {
+  if folder.list_names().any(name => not file_trees.is_unfinished(name)) {
     fail error.other("the folder for a new index has to be empty")
   }
 
   save_catalog(folder, Catalog.empty())
 }
 
-pub fn Store.open_to_read(folder: Path) -> Store { Store.open(folder, is_shared: true) }
+pub fn Store.open_to_read(path: Path) -> Store { Store.open(path, is_shared: true) }
 
-pub fn Store.open_to_change(folder: Path) -> Store {
-  store = Store.open(folder, is_shared: false)
+pub fn Store.open_to_change(path: Path) -> Store {
+  store = Store.open(path, is_shared: false)
 
   // A run that was killed may have saved this catalog without making it durable.
-  io.sync(folder)
-  _ = file_changes.remove_temps(folder)
+  store.folder.sync()
+  store.remove_unfinished()
   store
 }
 
-fn Store.open(folder: Path, is_shared: Bool) -> Store {
-  if not io.exists("{folder}/catalog") {
-    fail error.other("there's no index in that folder; init makes one")
+fn Store.open(path: Path, is_shared: Bool) -> Store {
+  folder = (if is_shared {
+    io.Folder.open_to_read(path)
+  } else {
+    io.Folder.open_to_edit(path)
+  }) catch io.Error { reason: :missing | :not_folder, .. } {
+    fail no_index()
   }
 
-  lock = io.lock("{folder}/", shared: is_shared)
-  Store { folder, lock, catalog: load_catalog(folder) }
+  if not folder.exists("catalog") { fail no_index() }
+
+  lock = folder.lock(shared: is_shared)
+  loaded = load_catalog(folder)
+  Store { folder, lock, catalog: loaded }
 }
 
-fn load_catalog(folder: Path) -> Catalog {
-  file = io.open("{folder}/catalog")
+fn no_index() -> error.Error {
+  error.other("there's no index in that folder; init makes one")
+}
+
+fn load_catalog(folder: io.Folder) -> Catalog {
+  file = folder.open("catalog")
   Catalog.decode(file.read_all(), file.name)
 }
 
-fn save_catalog(folder: Path, saved: Catalog) { io.save("{folder}/catalog", saved.encode()) }
+fn save_catalog(folder: io.Folder, saved: Catalog) { folder.save("catalog", saved.encode()) }
 
-fn Store.remove_unlisted(self) {
-  listed = Set.of(@catalog.segments.map(sealed => Int(sealed.number)))
-  for name in io.list_names(@folder) {
-    digits = name.strip_prefix(segment_prefix) else continue
-    number = digits.parse_digits(10) else continue
-    if not listed.has(number) { io.remove(@segment_path(number)) }
+// Nobody else is saving while we hold the lock, so these files are a killed run's.
+fn Store.remove_unfinished(self) {
+  for name in @folder.list_names() {
+    if file_trees.is_unfinished(name) { @folder.remove(name) }
   }
 }
 
-fn Store.segment_path(self, number: Int) -> Path { "{@folder}/segment-{number}" }
+fn Store.remove_unlisted(self) {
+  listed = Set.of(@catalog.segments.map(sealed => Int(sealed.number)))
+  for name in @folder.list_names() {
+    digits = name.strip_prefix(segment_prefix) else continue
+    number = digits.parse_digits(10) else continue
+    if not listed.has(number) { @folder.remove(segment_name(number)) }
+  }
+}
+
+fn segment_name(number: Int) -> Text { "{segment_prefix}{number}" }
 
 // Moves the catalog's `next_segment` past any that are there though it doesn't list them.
 fn Store.free_segment_number(edit self) -> Size {
-  while io.exists(@segment_path(@catalog.next_segment)) { @catalog.skip_segment() }
+  while @folder.exists(segment_name(@catalog.next_segment)) { @catalog.skip_segment() }
   @catalog.next_segment
 }
 
 pub fn Store.text(self, id: Id) -> Text {
   document = @catalog.documents[id]
   place = document.place else panic("a withdrawn document is never read")
-  segment.read_text(io.open(@segment_path(place.segment)), place.extent) catch segment.Damaged(e) {
+  segment.read_text(
+    @folder.open(segment_name(place.segment)),
+    place.extent,
+  ) catch segment.Damaged(e) {
     fail error.other("{e}, in the text of {document.name}")
   }
 }
@@ -101,7 +122,7 @@ pub fn Store.documents_by_key(self, keys: [Int]) -> List<List<Id>> {
   for done, sealed in @catalog.segments {
     invariant @has_joined(@catalog.segments[..done], keys, buckets)
 
-    segment.join(io.open(@segment_path(sealed.number)), sealed.directory, keys, edit buckets)
+    segment.join(@folder.open(segment_name(sealed.number)), sealed.directory, keys, edit buckets)
   }
 
   for edit bucket in buckets { bucket.retain(id => @catalog.status(id) != :withdrawn) }
@@ -114,7 +135,7 @@ spec fn Store.has_joined(self, segments: [Segment], keys: [Int], buckets: [List<
     every contents: List<u8> {
       every position, key in keys {
         every id, document in @catalog.documents {
-          if io.holds(@segment_path(sealed.number).display(), contents)
+          if io.holds(@folder.name_of(segment_name(sealed.number)), contents)
               and segment.lists(contents, sealed.directory, key, id)
               and document.place is not none {
             buckets[position].has(id)
@@ -146,7 +167,7 @@ pub fn Store.import_batch(edit self, name: Str, source: Path) -> Bool {
 
   number = @free_segment_number()
   var documents = List<Document>(), digest = [u8(0); 32]
-  directory = segment.seal(@segment_path(number), add_text => {
+  directory = segment.seal(@folder, segment_name(number), add_text => {
     var postings = List<Posting>()
     digest = batch.each_document(source, incoming => {
       id = @catalog.documents.size + documents.size
@@ -215,15 +236,25 @@ pub fn Store.compact(edit self) {
     return @remove_unlisted()
   }
 
-  var extents = Map<Id, Extent>()
   number = @free_segment_number()
-  directory = segment.seal(@segment_path(number), add_text => {
-    @copy_texts(remaining, edit extents, add_text)
-  })
-
+  (extents, directory) = @seal_copies(number, remaining)
   @catalog.replace_segments(extents, directory)
   save_catalog(@folder, @catalog)
   @remove_unlisted()
+}
+
+// Seals these documents' texts in a new segment, and returns where they and its directory are.
+fn Store.seal_copies(self, number: Size, ids: [Id]) -> (Map<Id, Extent>, Extent) {
+  claim if succeeds {
+    every id in ids { was_read(id) }
+  }
+
+  var extents = Map<Id, Extent>()
+  directory = segment.seal(@folder, segment_name(number), add_text => {
+    @copy_texts(ids, edit extents, add_text)
+  })
+
+  (extents, directory)
 }
 
 // Adds these documents' texts to a new segment, and returns their postings.
@@ -267,7 +298,7 @@ spec fn has_read_all(documents: [Document]) -> Bool {
 // Whatever keeps the keys from being read, a rewrite either mends it or fails too.
 fn Store.has_sound_keys(self) -> Bool {
   for sealed in @catalog.segments {
-    segment.check_keys(io.open(@segment_path(sealed.number)), sealed.directory) catch _ {
+    segment.check_keys(@folder.open(segment_name(sealed.number)), sealed.directory) catch _ {
       return false
     }
   }
