@@ -658,6 +658,53 @@ test "a clause that was only moved isn't shown again" with scenarios {
   })
 }
 
+fn crates(count: Int) -> Text {
+  "The Supplier shall deliver {count} crates to the depot within thirty days of each order, "
+    + "at its own risk and cost."
+}
+
+fn numbered(clauses: [Text]) -> Text {
+  List.filled_by(clauses.size, at => "{at + 1}. {clauses[at]}\n").join("")
+}
+
+test "renumbering shows the new clause, the new numbers and the real change" with scenarios {
+  set_time_limit(120s)
+  count = each(245, 300, 1000)
+  with_index(() => {
+    var clauses = List.filled_by(count, at => crates((at + 1) % 7 + 2))
+    write_file("in/form", numbered(clauses))
+    clauses[99] = crates(5)
+    clauses.insert(0, "The Buyer may end this Agreement at once.")
+    write_file("in/new", numbered(clauses))
+    run_all(["import x in", "review x/form"])
+
+    var right: List<Text> = [
+      "  @ line 1 (line 1 of the match)",
+      "      1. The",
+      "    + Buyer may end this Agreement at once.",
+      "    + 2. The",
+      "      Supplier shall deliver 3 crates",
+    ]
+    for n in 2..=count {
+      right.push("  @ line {n + 1} (line {n} of the match)")
+      right.push("      its own risk and cost.")
+      if n == 100 {
+        right.push("    - 100. The Supplier shall deliver 4")
+        right.push("    + 101. The Supplier shall deliver 5")
+        right.push("      crates to the depot within")
+      } else {
+        right.push("    - {n}.")
+        right.push("    + {n + 1}.")
+        right.push("      The Supplier shall deliver {n % 7 + 2}")
+      }
+    }
+
+    for options in ["", "--against x/form"] {
+      expect output("report x/new {options}").lines()[2..].map(line => copy line) == right
+    }
+  })
+}
+
 test "a report can be JSON lines" with scenarios {
   with_index(() => {
     run_all(["import jan jan", "review jan"])
