@@ -51,3 +51,71 @@ test "a short clause is shown again when it moves, and so is a second copy of a 
   expect between(contract([3, 7]), contract([7, 3]))[1].added is [:words(_)]
   expect between(contract([4, 7, 6]), contract([7, 6, 4, 4]))[1].added is [:moved(_), :words(_)]
 }
+
+// How many of a clause's 20 words tell it from its neighbours, and after how many clauses it
+// recurs.
+table Style | own_words: Int | period: Int {
+  schedule  | 1              | 7
+  stock     | 1              | 10_000
+  varied    | 8              | 10_000
+  distinct  | 20             | 10_000
+}
+
+fn Style.clause(self, at: Int) -> List<Text> {
+  first = (20 - @own_words) / 2
+  List.filled_by(20, i => if first <= i < first + @own_words {
+    "c{at % @period}w{i}"
+  } else {
+    "w{i}"
+  })
+}
+
+fn numbered(clauses: [List<Text>]) -> Words {
+  Words.of(List.filled_by(clauses.size, at => "{at}. {clauses[at].join(" ")}\n").join(""))
+}
+
+// The words of the parts, apart from clause numbers.
+fn wording(shown: [Part]) -> List<Text> {
+  shown.flat_map(part => match part {
+    :words(run) => run.text.words().filter(word => not word.ends_with(".")).map(word => copy word)
+    :moved(_) => ["(moved)"]
+  })
+}
+
+type ClauseCount = Int where 1 <= it <= 1200
+
+test "however many clauses are renumbered, just their numbers and the real changes are shown" (
+  style: Style,
+  count: ClauseCount,
+  inserted_at: u16,
+  changed_at: u16,
+) {
+  set_time_limit(120s)
+  var clauses = List.filled_by(count, at => style.clause(at))
+  short = numbered(clauses)
+  amount = replace(edit clauses[Int(changed_at) % count][9], "changed")
+  clauses.insert(Int(inserted_at) % count, ["a", "new", "term"])
+  long = numbered(clauses)
+
+  grown = between(short, long)
+  expect grown.flat_map(passage => wording(passage.removed)) == [amount]
+  expect grown.flat_map(passage => wording(passage.added)).sorted()
+    == ["a", "changed", "new", "term"]
+
+  cut = between(long, short)
+  expect cut.flat_map(passage => wording(passage.removed)).sorted()
+    == ["a", "changed", "new", "term"]
+  expect cut.flat_map(passage => wording(passage.added)) == [amount]
+}
+
+// Changing a word of every clause would be shorter, but just as false.
+test "a long run of clauses that was moved is shown as one move" {
+  style = each(Style.stock, Style.varied, Style.distinct)
+  clauses = List.filled_by(600, at => style.clause(at).join(" "))
+  shown =
+    between(Words.of(clauses.join("\n")), Words.of((clauses[200..] + clauses[..200]).join("\n")))
+
+  // The words that every clause opens with have stayed at the top, so they aren't part of the move.
+  opening = List.filled_by((20 - style.own_words) / 2, i => "w{i}")
+  expect shown.flat_map(passage => wording(passage.added)) == opening + ["(moved)"]
+}
