@@ -50,6 +50,8 @@
   to four places when they're shown.
 - Changes that are under five words apart are shown as one. What a change removes and what it adds
   never start or end with the same word.
+- A report shows the fewest changed words, unless following a long move or a renumbering takes under
+  half as much reading. For that, a move counts as a word, and a clause's number as an eighth of one.
 - A moved passage is abridged if it has at least 12 words. An extra copy of a passage is printed
   whole.
 - A document with no words gets a warning, since it may be a scan that gave no text.

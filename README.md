@@ -143,6 +143,12 @@ any threshold.
   middle of one.
 - A sentence may mean something else in another contract, as when its terms are defined differently.
 - Only `report` shows what a contract leaves out or reorders.
+- A report follows renumbered clauses as long as the match's words, times those removed and added, come
+  to at most ten billion. That's about 5,000 clauses in a million words, or 15,000 clauses of 20
+  words. Beyond that it may show false changes and moves, which can hide a real change.
+- So may a report on clauses that differ from each other in only a word or two, since it can then be
+  as short to change those words as the numbers. It tells the two apart if the numbers are written as
+  `12.`, `4.2.` or `(3)`, and one document has more of them.
 - An undo lists no document that was marked by the same command as the undone one. So if you mark a
   batch all at once and undo one contract, the sentences that it shares still count as read.
 - An undo's list goes one step. A document that leaned only on a listed one appears when you undo
@@ -243,8 +249,8 @@ a model that compares every pair, and by the built program on 4,000 contracts.
 
 **Little that has been read is shown again.**
 - Proved: the words that a change removes and those that it adds neither start nor end alike.
-- Only tested: no run of 12 words is printed both as removed and as added. The changes aren't always
-  the shortest possible.
+- Only tested: no run of 12 words is printed both as removed and as added, and renumbering shows just
+  the numbers and the real changes. The changes aren't always the shortest possible.
 
 **A comparison with the form is exact, and is with the document that you named.**
 - Proved, if the report succeeds: the form is the document with that very name, and isn't withdrawn.

@@ -1,9 +1,13 @@
 // Finds where the words of two documents differ.
-import diff
+import ./moves
+import ./pairing { Pair }
 
 // Fewer shared words than this between two changes don't part them. Otherwise a rewritten clause
 // would be cut up at each "the" and "of".
 const min_gap_words = 5
+
+// A changed word gives a reviewer as much to do as this many changed clause numbers.
+const word_effort = 8
 
 // The words from `first` up to `end`.
 pub data Span { first: Size, end: Size } where first <= end
@@ -44,8 +48,7 @@ spec fn Change.is_tight(self, theirs: [[u8]], ours: [[u8]]) -> Bool {
     }
 }
 
-// Returns the changes that turn `theirs` into `ours`, in order. The diff only suggests where shared
-// runs are, so a fault in it could lengthen a change but not hide one.
+// Returns the changes that turn `theirs` into `ours`, in order.
 pub fn between(theirs: [Str], ours: [Str]) -> List<Change> {
   // Outside the changes, the two have the same words in the same order.
   claim every index in 0..=result.size { gap_is_same(theirs, ours, result, index) }
@@ -58,12 +61,62 @@ pub fn between(theirs: [Str], ours: [Str]) -> List<Change> {
   // No change takes in unchanged words at either end.
   claim every change in result { change.is_tight(theirs, ours) }
 
+  pairs = pairing.quick(theirs, ours)
+  var best = around(pairs, theirs, ours)
+
+  // The shortest changes aren't always best, as they show a long move among similar clauses as a
+  // change to each.
+  if pairing.fullest(theirs, ours, known: pairs.size) is some(more) {
+    shortest = around(more, theirs, ours)
+    if not is_much_easier(best, shortest, theirs, ours) { best = shortest }
+  }
+
+  // Among such clauses, it can also be as short to change a word of each as to renumber them.
+  if pairing.despite_renumbering(theirs, ours) is some(loose) {
+    renumbered = around(loose, theirs, ours)
+    if is_much_easier(renumbered, best, theirs, ours) { best = renumbered }
+  }
+
+  best
+}
+
+// Whether `these` changes take under half as much reading as `those`.
+fn is_much_easier(these: [Change], those: [Change], theirs: [Str], ours: [Str]) -> Bool {
+  proved require are_apart(these), are_apart(those)
+
+  these != those and 2 * effort(these, theirs, ours) < effort(those, theirs, ours)
+}
+
+// Each note of a move counts as one word, in place of those that it stands for.
+fn effort(changes: [Change], theirs: [Str], ours: [Str]) -> Int {
+  proved require are_apart(changes)
+
+  changed = changes.sum(change => {
+    run_effort(theirs[change.removed.first..change.removed.end])
+      + run_effort(ours[change.added.first..change.added.end])
+  })
+
+  found = moves.find(theirs, ours, changes)
+  changed - 2 * found.sum(move => run_effort(ours[move.to..move.to + move.length]) - word_effort)
+}
+
+fn run_effort(run: [Str]) -> Int {
+  run.sum(word => if pairing.is_clause_number(word) { 1 } else { word_effort })
+}
+
+// The pairs only suggest where shared runs are, so a fault in them could lengthen a change but not
+// hide one.
+fn around(pairs: [Pair], theirs: [Str], ours: [Str]) -> List<Change> {
+  claim every index in 0..=result.size { gap_is_same(theirs, ours, result, index) }
+  claim result.is_empty() == (theirs == ours)
+  claim are_apart(result)
+  claim every change in result { change.is_tight(theirs, ours) }
+
   var changes = List<Change>()
   var their_at = common_length(theirs, ours), our_at = their_at
-  for step in diff.items(theirs, ours) {
+  for Pair { theirs: their_next, ours: our_next } in pairs {
     invariant their_at == theirs.size or our_at == ours.size or theirs[their_at] != ours[our_at]
 
-    :same(their_next, our_next) = step else continue
     if not (their_at <= their_next < theirs.size and our_at <= our_next < ours.size) { continue }
 
     // The diff may have paired this run's first words with others, so look both ways.

@@ -1,3 +1,5 @@
+import random
+
 // A clause of 0 to 21 words, on a line of its own. There are few, so they move and repeat.
 type Clause = Int where 0 <= it < 8
 
@@ -70,8 +72,9 @@ fn Style.clause(self, at: Int) -> List<Text> {
   })
 }
 
-fn numbered(clauses: [List<Text>]) -> Words {
-  Words.of(List.filled_by(clauses.size, at => "{at}. {clauses[at].join(" ")}\n").join(""))
+// With a label such as "§", the numbers don't look like clause numbers.
+fn numbered(clauses: [List<Text>], label: Str = "") -> Words {
+  Words.of(List.filled_by(clauses.size, at => "{label}{at}. {clauses[at].join(" ")}\n").join(""))
 }
 
 // The words of the parts, apart from clause numbers.
@@ -89,13 +92,15 @@ test "however many clauses are renumbered, just their numbers and the real chang
   count: ClauseCount,
   inserted_at: u16,
   changed_at: u16,
+  has_label: Bool,
 ) {
   set_time_limit(120s)
   var clauses = List.filled_by(count, at => style.clause(at))
-  short = numbered(clauses)
+  label = if has_label { "§" } else { "" }
+  short = numbered(clauses, label)
   amount = replace(edit clauses[Int(changed_at) % count][9], "changed")
   clauses.insert(Int(inserted_at) % count, ["a", "new", "term"])
-  long = numbered(clauses)
+  long = numbered(clauses, label)
 
   grown = between(short, long)
   expect grown.flat_map(passage => wording(passage.removed)) == [amount]
@@ -106,6 +111,21 @@ test "however many clauses are renumbered, just their numbers and the real chang
   expect cut.flat_map(passage => wording(passage.removed)).sorted()
     == ["a", "changed", "new", "term"]
   expect cut.flat_map(passage => wording(passage.added)) == [amount]
+}
+
+// Here it's no longer to change every amount, and drop the last clause.
+test "dropping one of many clauses that differ in just an amount changes no other amount" (
+  seed: u64,
+) {
+  set_time_limit(120s)
+  var rng = random.new(seed)
+  var clauses = List.filled_by(100 + rng.below(1100), _ => Style.stock.clause(rng.below(10)))
+  long = numbered(clauses)
+  dropped = clauses.remove(rng.below(20))
+
+  shown = between(long, numbered(clauses))
+  expect shown.flat_map(passage => wording(passage.removed)).sorted() == dropped.sorted()
+  expect shown.flat_map(passage => wording(passage.added)) == []
 }
 
 // Changing a word of every clause would be shorter, but just as false.
