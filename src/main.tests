@@ -745,6 +745,21 @@ test "an undo names a later review that resembles the undone document" with scen
   })
 }
 
+test "an undo names a resemblance whose documents share no key" with scenarios {
+  with_index(() => {
+    terms = "for each quarter, within sixty days of receiving a correct invoice from the Supplier, "
+      + "by bank transfer to the account that the Supplier has named."
+    write_file("f/fee.txt", "The Buyer shall pay a fee of $0 {terms}")
+    write_file("b/fee.txt", "The Buyer shall pay a fee of $4334 {terms}")
+    write_file("b/note.txt", "Dyer pays by bank transfer to the account named in this note.")
+    run_all(["import f f", "review f", "import b b", "review b"])
+    expect output("review --undo f --threshold 0.05").lines() == [
+      "check again: b/fee.txt resembles f/fee.txt (0.7058, 24 of 34 sequences)",
+      "check again: b/note.txt resembles f/fee.txt (0.0571, 2 of 35 sequences)",
+    ]
+  })
+}
+
 test "marking a document again doesn't change when it was marked" with scenarios {
   with_index(() => {
     terms =
