@@ -911,7 +911,7 @@ fn model_undo(before: [Mark], after: [Mark], percent: Int) -> Text {
 
 type Pick = Int where 0 <= it < 7
 type Picks = List<Pick> where 1 <= it.size <= 4
-type Percent = Int where 60 <= it <= 100
+type Percent = Int where 1 <= it <= 100
 type Step = review(Picks) | undo(Picks, Percent?) | compact
 type Steps = List<Step> where it.size <= 10
 
@@ -1349,6 +1349,54 @@ test "an undo counts the doubtful sentences that a plain model does" (
   })
 }
 
+// The "resembles" line that an undo should print for a draft, given the earlier marks that it
+// undid.
+fn model_resemblance(drafts: [Draft], id: Int, earlier: [Int], threshold: Threshold) -> Text? {
+  var line: Text? = none, best = 0.0
+  for other in earlier {
+    shared = drafts[id].sequences().intersection(drafts[other].sequences()).size
+    total = drafts[id].sequences().union(drafts[other].sequences()).size
+    is_copy = drafts[id].words() == drafts[other].words()
+    score = if is_copy { 2.0 } else { F64(shared) / F64(total) }
+    if shared * 10_000 < threshold.units * total or score <= best { continue }
+
+    best = score
+    fraction = "{shared / total}.{(shared * 10_000 / total % 10_000).zero_pad(4)}"
+    counts = "{shared} of {total} sequences{if is_copy { ", identical" } else { "" }}"
+    line = "check again: x/{id} resembles x/{other} ({fraction}, {counts})"
+  }
+
+  line
+}
+
+type Turn = Int where 0 <= it < 3
+
+test "at any threshold, an undo names the closest resemblances that comparing every pair does" (
+  drafts: [Draft; 7],
+  turns: [Turn; 7],
+  named: Picks,
+  threshold: Threshold,
+) with scenarios {
+  set_time_limit(120s)
+  with_index(() => {
+    import_drafts(drafts)
+    all = List<Pick>.filled_by(7, id => Pick(id))
+    for turn in 0..3 {
+      marked = all.filter(id => turns[id] == turn)
+      if not marked.is_empty() { run_all(["review {draft_names(marked)}"]) }
+    }
+
+    right = all.filter(id => not named.has(id)).filter_map(id => {
+      earlier = all.filter(other => named.has(other) and turns[other] < turns[id])
+      model_resemblance(drafts, id, earlier, threshold)
+    })
+
+    listed = output("review --undo {draft_names(named)} --threshold {threshold}")
+    expect listed.lines().filter(line => line.contains(" resembles ")).map(line => copy line)
+      == right
+  })
+}
+
 const form_opening = "The Supplier shall deliver the goods to the Buyer's warehouse within thirty "
   + "days of each order.\n"
   + "The Buyer shall pay each correct invoice in full within sixty days of receiving it.\n"
@@ -1582,13 +1630,11 @@ fn model_comparisons(
   lines
 }
 
-type AnyPercent = Int where 1 <= it <= 100
-
 test "a report against any form is what a plain model gives" (
   drafts: [Draft; 7],
   reviewed: Picks,
   named: Picks,
-  percent: AnyPercent,
+  percent: Percent,
 ) with scenarios {
   set_time_limit(120s)
   with_index(() => {
