@@ -16,7 +16,8 @@
    reviewed.
 6. Without `--against`, the match that I'm given is the closest of the reviewed candidates.
 7. If the index's files are damaged, I get an error and not a wrong answer.
-8. An undo names the later reviews that resemble what I undid, and changes no mark that I didn't name.
+8. An undo names every later review that resembles what I undid, at any threshold, and changes no mark
+   that I didn't name.
 9. When an import succeeds, every file in its folder is in the batch, or it or its folder is named as
    skipped.
 10. When `compact` succeeds, every remaining document can be shown and reported on.

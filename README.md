@@ -126,7 +126,8 @@ The change at line 14 is new here, since january/acme.txt has it too.
 
 A document that was reviewed from its differences leans on its match. So `review --undo` lists each
 document that's still reviewed, if it resembles one that this command made unreviewed, and was marked
-by a later command than that one was. It takes `--threshold` too. The listed documents stay reviewed.
+by a later command than that one was. It takes `--threshold` too, and misses no resemblance that meets
+it, however low it is. The listed documents stay reviewed.
 
     check again: february/bolt.txt resembles january/acme.txt (0.8380, 176 of 210 sequences)
 
@@ -167,7 +168,7 @@ Each document gets a MinHash signature of 128 hashes, in 32 bands with a key for
 seals its texts and sorted keys in a segment file, and commits by replacing the catalog. Its keys are
 then joined against every segment, and documents that share a key are compared exactly.
 
-So the similarities are exact, but a match can be missed, which only means more to read:
+So the similarities are exact, but a report can miss a match, which only means more to read:
 
 | Similarity | 1 | 0.8 | 0.7 | 0.6 | 0.5 | 0.4 | 0.3 |
 |-|-|-|-|-|-|-|-|
@@ -180,9 +181,12 @@ batch took was 1 GB, when its contracts shared their boilerplate and nothing els
 
 The index doesn't store sentences. `unread` and an undo cut them from the texts, and compare all their
 words. For 5,000 such contracts against 5,000 reviewed ones, `unread` takes 1.5 s and 35 MB if they
-come from templates, and 5 s and 600 MB if no sentence repeats. Undoing 5,000 reviews that 5,000
-others follow takes about 4 s in either case. If the contracts share much of their wording without
-resembling each other, it takes up to 13 s and 900 MB, mostly to look for resemblances.
+come from templates, and 5 s and 600 MB if no sentence repeats.
+
+An undo uses no keys, and compares every later review with every undone document exactly. Undoing
+5,000 such reviews that 5,000 others follow takes 5 to 9 s and 300 MB if they come from templates, and
+about 600 MB if nothing repeats. The slowest that was tried, with texts of only seven different words,
+took 15 s.
 
 `--against` uses no keys, and compares each document with the form exactly. For 5,000 contracts of
 5,000 words, that takes about 1.5 s and 130 MB if they have some 50 edits each. It took up to 10 s
@@ -283,19 +287,16 @@ a model that compares every pair, and by the built program on 4,000 contracts.
   withdrawal.
 - Only tested: that `init` leaves an existing index alone, and which names are accepted or refused.
 
-**An undo names the later reviews that resemble what it undid.**
+**An undo names every later review that resembles what it undid.**
 - Proved: a new mark comes after all the marks that were there, and moves none of them. The undo is
   saved before its list is made.
 - Proved: a "resembles" line pairs a still-reviewed document with one that this command undid, and
   their counts are exact and meet the threshold. The undone one was marked first, unless both marks
   are from before the index kept their order.
-- Proved, of the step that chooses among the candidates: it takes the closest such undone document,
-  with ties as for a match.
+- Proved: an undo that succeeds has found each document that has such a resemblance, at any
+  threshold. It's paired with the closest such undone document, with ties as for a match.
 - Only tested: that `compact` keeps the order of the marks. Random reviews and undos are compared with
-  a plain model, at thresholds from 0.6 up.
-- Not always true: that the list is complete. An undo searches as a report does, so it can miss a
-  resemblance, with the chances in the table above. That document stays reviewed with no warning,
-  unless it has a doubtful sentence (bug 1 in REVIEWS.md).
+  plain models, and the built program is run on 10,000 contracts.
 
 **An undo names every still-reviewed document that has a doubtful sentence.**
 - Proved: an undo that succeeds has found each such document.

@@ -1,9 +1,21 @@
 // Chooses which of a document's candidates to report.
 import ./catalog { Catalog, Id, Status }
 import ./similarity { Similarity, Threshold }
+import ./words { Words }
 
 // Another document, and how it compares with the one that's being reported on.
 pub data Candidate { id: Id, similarity: Similarity, is_identical: Bool }
+
+// Its counts are the true ones for the two texts, and it's identical just when their words are.
+pub spec fn Candidate.is_exact(self, ours: Words, theirs: Words) -> Bool {
+  ours.sequences() returns _
+    and theirs.sequences() returns _
+    and @similarity.shared
+      == Set.of(ours.sequences()).count(sequence => theirs.sequences().has(sequence))
+    and @similarity.total
+      == Set.of(ours.sequences()).size + Set.of(theirs.sequences()).size - @similarity.shared
+    and @is_identical == (ours.each == theirs.each)
+}
 
 pub data Choice {
   reviewed: Candidate?,    // The closest reviewed document, which is the match.
@@ -162,11 +174,11 @@ spec fn is_as_close(chosen: Candidate, other: Candidate) -> Bool {
 }
 
 // Of two that are equally close, the earlier document wins.
-spec fn wins_over(chosen: Candidate, other: Candidate) -> Bool {
+pub spec fn wins_over(chosen: Candidate, other: Candidate) -> Bool {
   is_as_close(chosen, other) and if is_as_close(other, chosen) { chosen.id <= other.id }
 }
 
-fn better(best: Candidate?, other: Candidate) -> Candidate {
+pub fn better(best: Candidate?, other: Candidate) -> Candidate {
   claim result == other or result == best
   claim wins_over(result, other)
   claim every third: Candidate {

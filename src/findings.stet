@@ -1,10 +1,11 @@
 // Works out what to tell a reviewer about each document.
 import cores
 import json { Json }
-import ./catalog { Document, Id, Status }
+import ./catalog { Catalog, Document, Id, Status }
 import ./choice { Candidate, Choice }
 import ./doubts
 import ./families { index_holds }
+import ./leaning
 import ./passages { Passage }
 import ./search
 import ./similarity { Fraction, Similarity, Threshold }
@@ -157,13 +158,33 @@ spec fn Recheck.describes(self, documents: [Document], id: Id, chosen: Candidate
 
 // Returns what to check again, now that the reviews of these documents have been `undone`.
 pub fn find_rechecks(index: Store, undone: [Id], threshold: Threshold) -> List<Recheck> {
-  // Each resemblance is of a reviewed document, to an undone one that was marked earlier and is
-  // close enough.
-  claim if succeeds {
-    every found in result {
-      found.reason is :shares(_) or any pair: (Id, Candidate) {
-        found.describes(index.catalog.documents, pair.0, pair.1)
-          and search.may_have_leaned(index.catalog, pair, undone, threshold)
+  // Each resemblance is exact, and is of a reviewed document to the closest undone one that was
+  // marked earlier and is close enough.
+  claim every texts: List<Text> {
+    if succeeds and index_holds(texts) {
+      every found in result {
+        found.reason is :shares(_) or any id, _ in index.catalog.documents {
+          any chosen: Candidate {
+            found.describes(index.catalog.documents, id, chosen)
+              and leaning.is_closest(chosen, index.catalog, texts, threshold, id, undone)
+          }
+        }
+      }
+    }
+  }
+
+  // No resemblance is missed, however low the threshold is.
+  claim every texts: List<Text> {
+    every id, document in index.catalog.documents {
+      every other: Candidate {
+        if succeeds
+            and index_holds(texts)
+            and undone.has(other.id)
+            and leaning.may_have_leaned(index.catalog, texts, threshold, id, other) {
+          any found in result {
+            found.name == document.name and found.reason is :resembles(_)
+          }
+        }
       }
     }
   }
@@ -179,58 +200,46 @@ pub fn find_rechecks(index: Store, undone: [Id], threshold: Threshold) -> List<R
     }
   }
 
-  pairs = search.leaning_on(index, undone, threshold)
-  list_rechecks(index, pairs, doubts.count(index, undone))
+  closest = leaning.closest(index, undone, threshold)
+  list_rechecks(index.catalog, closest, doubts.count(index, undone))
 }
 
-// `counts` has each document's number of doubtful sentences, by id.
-fn list_rechecks(index: Store, pairs: [(Id, Candidate)], counts: [Size]) -> List<Recheck> {
-  spec documents = index.catalog.documents
-  claim if succeeds {
-    every found in result {
-      found.reason is :shares(_) or any pair in pairs { found.describes(documents, pair.0, pair.1) }
+// By id, `closest` has what each document resembles, and `counts` its number of doubtful sentences.
+fn list_rechecks(contents: Catalog, closest: [Candidate?], counts: [Size]) -> List<Recheck> {
+  spec documents = contents.documents
+  claim every found in result {
+    found.reason is :shares(_) or any id, _ in documents {
+      id < closest.size and closest[id] is some(chosen) and found.describes(documents, id, chosen)
     }
   }
 
-  claim every id, count in counts {
-    if succeeds and count > 0 and documents.get(id)?.status() == :reviewed {
-      any found in result { found.name == documents[id].name }
-    }
-  }
-
-  closest = Map.of_pairs(pairs)
-  listed = index.catalog.reviewed().filter(id => closest.has(id) or counts[id] > 0)
-
-  rechecks = cores.map(listed, id => if closest.get(id) is some(chosen) {
-    Recheck.of(index, id, chosen)
-  } else {
-    Recheck { name: index.catalog.documents[id].name, reason: :shares(counts[id]) }
-  })
-
-  prove every at, id in listed { documents.get(id)?.name == rechecks[at].name }
-  rechecks
-}
-
-fn Recheck.of(index: Store, id: Id, chosen: Candidate) -> Recheck {
-  claim if succeeds { result.describes(index.catalog.documents, id, chosen) }
-  claim if succeeds {
-    any Store.text(_, our_id) returned our_text {
-      any Store.text(_, their_id) returned their_text {
-        our_id == id
-          and their_id == chosen.id
-          and result.reason is :resembles(undone)
-          and undone == recount(undone.name, chosen, Words.of(our_text), Words.of(their_text))
+  claim every id, chosen in closest {
+    if chosen is not none and documents.get(id)?.status() == :reviewed {
+      any found in result {
+        found.name == documents[id].name and found.reason is :resembles(_)
       }
     }
   }
 
-  documents = index.catalog.documents
-  ours = Words.of(index.text(id))
-  theirs = Words.of(index.text(chosen.id))
-  Recheck {
-    name: documents[id].name,
-    reason: :resembles(recount(documents[chosen.id].name, chosen, ours, theirs)),
+  claim every id, count in counts {
+    if count > 0 and documents.get(id)?.status() == :reviewed {
+      any found in result { found.name == documents[id].name }
+    }
   }
+
+  var rechecks = List<Recheck>()
+  for id, document in contents.documents {
+    if document.status() != :reviewed { continue }
+    if closest[id] is some(chosen) {
+      undone =
+        Resemblance.of(contents.documents[chosen.id].name, chosen.similarity, chosen.is_identical)
+      rechecks.push(Recheck { name: document.name, reason: :resembles(undone) })
+    } else if counts[id] > 0 {
+      rechecks.push(Recheck { name: document.name, reason: :shares(counts[id]) })
+    }
+  }
+
+  rechecks
 }
 
 // The search's quick comparison is only tested, so whatever is reported is counted again from the

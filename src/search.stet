@@ -23,7 +23,7 @@ pub fn closest(index: Store, ids: [Id], threshold: Threshold) -> Map<Id, Choice>
     every _, chosen in result { chosen.may_be_offered(index.catalog, threshold) }
   }
 
-  plan = make_plan(index, ids, _ => true)
+  plan = make_plan(index, ids)
   choices = cores.map(plan.families, family => plan.search_family(index, family, threshold))
   prove every pairs in choices {
     every pair in pairs { pair.1.may_be_offered(index.catalog, threshold) }
@@ -34,108 +34,7 @@ pub fn closest(index: Store, ids: [Id], threshold: Threshold) -> Map<Id, Choice>
   Map.of_pairs(all)
 }
 
-// The first of the pair is still reviewed, and its review may rest on the second, which is undone.
-pub spec fn may_have_leaned(
-  contents: Catalog,
-  pair: (Id, Candidate),
-  undone: [Id],
-  threshold: Threshold,
-) -> Bool {
-  contents.documents.get(pair.0) is some(document)
-    and document.status() == :reviewed
-    and undone.has(pair.1.id)
-    and pair.1.may_underlie(contents, pair.0, threshold)
-}
-
-// Returns, in order, each reviewed document that may have leaned on one of those whose reviews have
-// just been `undone`, and the closest of them.
-pub fn leaning_on(index: Store, undone: [Id], threshold: Threshold) -> List<(Id, Candidate)> {
-  claim if succeeds {
-    every pair in result { may_have_leaned(index.catalog, pair, undone, threshold) }
-  }
-
-  documents = index.catalog.documents
-  first = undone.min_by(id => documents[id].review_number) else return []
-  is_later = documents.map(
-    document => document.status() == :reviewed and document.may_be_marked_after(documents[first])
-  )
-  if not is_later.has(true) { return [] }
-
-  // Searching from the undone documents reads only the texts that share a key with them.
-  undone_set = Set.of(undone)
-  var plan = make_plan(index, undone, id => is_later[id] or undone_set.has(id))
-  later_buckets = plan.keep_as_candidates(undone_set)
-  plan.find_leaning(index, later_buckets, threshold).sorted_by(pair => pair.0)
-}
-
-fn Plan.find_leaning(
-  self,
-  index: Store,
-  later_buckets: [List<Size>],
-  threshold: Threshold,
-) -> List<(Id, Candidate)> {
-  claim if succeeds {
-    every pair in result {
-      may_have_leaned(index.catalog, pair, @candidates(), threshold)
-    }
-  }
-
-  found =
-    cores.map(@families, family => @leaning_in_family(index, family, later_buckets, threshold))
-  prove every pairs in found {
-    every pair in pairs {
-      may_have_leaned(index.catalog, pair, @candidates(), threshold)
-    }
-  }
-
-  found.flat_map(pairs => copy pairs)
-}
-
-spec fn Plan.candidates(self) -> [Id] { @buckets.flat_map(bucket => bucket) }
-
-// Takes all other documents out of the buckets. Returns, by id, the buckets that each was in.
-fn Plan.keep_as_candidates(edit self, kept: Set<Id>) -> List<List<Size>> {
-  claim every id in @candidates() { kept.has(id) }
-
-  var taken_from = List.filled(@positions.size, List<Size>())
-  for at, edit bucket in @buckets {
-    for id in bucket {
-      if not kept.has(id) { taken_from[id].push(at) }
-    }
-
-    bucket.retain(id => kept.has(id))
-  }
-
-  taken_from
-}
-
-// The family's targets are the undone documents, which are now the candidates of its other members.
-fn Plan.leaning_in_family(
-  self,
-  index: Store,
-  family: Family,
-  later_buckets: [List<Size>],
-  threshold: Threshold,
-) -> List<(Id, Candidate)> {
-  claim if succeeds {
-    every pair in result {
-      may_have_leaned(index.catalog, pair, @candidates(), threshold)
-    }
-  }
-
-  later = family.members.filter(id => index.catalog.status(id) == :reviewed)
-  if later.is_empty() { return [] }
-  members = families.profile_members(index, family)
-  choices = parallel.map(later, id => {
-    candidates = @compare(Target { id, buckets: later_buckets[id] }, members)
-    (id, choice.choose_undone(index.catalog, id, candidates, threshold))
-  })
-
-  choices.filter_map(((id, chosen)) => (id, try chosen))
-}
-
-// The buckets have only the documents that are wanted, which have to include `ids`.
-fn make_plan(index: Store, ids: [Id], is_wanted: fn(Id) -> Bool) -> Plan {
+fn make_plan(index: Store, ids: [Id]) -> Plan {
   keys_by_target = cores.map(ids, id => index.keys(id))
   keys = Set.of(keys_by_target.flat_map(own => copy own).sorted())
   targets = List.filled_by(ids.size, at => Target {
@@ -145,9 +44,7 @@ fn make_plan(index: Store, ids: [Id], is_wanted: fn(Id) -> Bool) -> Plan {
     ),
   })
 
-  var buckets = index.documents_by_key(keys.keys())
-  for edit bucket in buckets { bucket.retain(id => is_wanted(id)) }
-  Plan.of(buckets, targets, index.catalog.documents.size)
+  Plan.of(index.documents_by_key(keys.keys()), targets, index.catalog.documents.size)
 }
 
 spec fn is_placed(members: [Id], positions: [Size], id: Int) -> Bool {

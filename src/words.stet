@@ -103,6 +103,9 @@ fn Words.push(edit self, word: Str, line: Size) {
 
 pub fn Words.count(self) -> Size { @starts.size }
 
+// All the words, with spaces between them.
+pub fn Words.whole(self) -> Str { @joined }
+
 pub fn Words.is_same_as(self, other: Words) -> Bool {
   claim result == (@each == other.each)
 

@@ -1,0 +1,175 @@
+// Compares a document exactly with every member of a group, looking up each of its sequences once.
+import ./catalog { Id }
+import ./choice { Candidate }
+import ./similarity { Similarity }
+import ./words { Words }
+
+// If more than one member in this many has a sequence, adding flags is quicker than following a
+// list.
+const common_one_in = 4
+
+// The members that have a sequence, as their positions or as a flag for each member.
+type Holders = few(List<u32>) | many(List<Bool>)
+
+spec fn Holders.times(self, at: Int) -> Int {
+  match self {
+    :few(positions) => positions.count(position => position == at)
+    :many(flags) => Int(flags.get(at) == true)
+  }
+}
+
+spec fn times_listed(holders: Map<Str, Holders>, sequence: Str, at: Int) -> Int {
+  if holders.get(sequence) is some(found) { found.times(at) } else { 0 }
+}
+
+pub data Member { id: Id, words: Words }
+
+spec fn lists_all(holders: Map<Str, Holders>, members: [Member]) -> Bool {
+  every at, member in members {
+    member.words.sequences() returns _ and every sequence: Text {
+      times_listed(holders, sequence, at) == Int(member.words.sequences().has(sequence))
+    }
+  }
+}
+
+pub type Group {
+  pub readonly members: [Member],
+  holders: Map<Str, Holders>,
+  sizes: List<Size>,              // How many different sequences each member has.
+  wordings: Set<Str>,             // The members' different texts.
+  wording_positions: List<Int?>,  // Which of those each member has.
+}
+  claim lists_all(@holders, @members)
+  claim every at, member in @members {
+    member.words.sequences() returns _ and @sizes.get(at) == Set.of(member.words.sequences()).size
+  }
+  claim @wording_positions.size == @members.size and every at, member in @members {
+    @wordings.has(member.words.whole())
+      and @wording_positions[at] == @wordings.position(member.words.whole())
+  }
+
+pub fn Group.of(members: [Member]) -> Group {
+  claim identical(result.members, members)
+
+  wordings = Set.of(members.map(member => member.words.whole()))
+  Group {
+    members,
+    holders: find_holders(members),
+    sizes: members.map(member => Size(Set.of(member.words.sequences()).size)),
+    wordings,
+    wording_positions: members.map(member => wordings.position(member.words.whole())),
+  }
+}
+
+fn find_holders(members: [Member]) -> Map<Str, Holders> {
+  claim lists_all(result, members)
+
+  var holders = Map<Str, Holders>()
+  for at, member in members {
+    invariant lists_all(holders, members[..at])
+    invariant every later in at..members.size {
+      every sequence: Text { times_listed(holders, sequence, later) == 0 }
+    }
+
+    add_member(edit holders, u32(at), Set.of(member.words.sequences()), members.size)
+  }
+
+  holders
+}
+
+fn add_member(edit holders: Map<Str, Holders>, at: u32, sequences: Set<Str>, group_size: Size) {
+  from sequences
+
+  proved require at < group_size
+    and every sequence: Text { times_listed(holders, sequence, at) == 0 }
+  claim every other in 0..group_size {
+    every sequence: Text {
+      if times_listed(old holders, sequence, other) <= 1 {
+        times_listed(holders, sequence, other)
+          == times_listed(old holders, sequence, other)
+            + Int(other == at and sequences.has(sequence))
+      }
+    }
+  }
+
+  for own in sequences {
+    invariant every other in 0..group_size {
+      every sequence: Text {
+        if times_listed(old holders, sequence, other) <= 1 {
+          times_listed(holders, sequence, other)
+            == times_listed(old holders, sequence, other)
+              + Int(other == at and sequences.has(sequence) and not _rest.has(sequence))
+        }
+      }
+    }
+
+    holders.get_or_insert(own, :few([])).add(at, group_size)
+  }
+}
+
+fn Holders.add(edit self, at: u32, group_size: Size) {
+  claim every other in 0..group_size {
+    if (old self).times(Int(at)) == 0 and (old self).times(other) <= 1 {
+      @times(other) == (old self).times(other) + Int(other == at)
+    }
+  }
+
+  match edit self {
+    :many(flags) => flags[Int(at)] = true
+    :few(positions) => {
+      positions.push(at)
+      if positions.size * common_one_in > group_size {
+        self = :many(List.filled_by(group_size, other => positions.has(u32(other))))
+      }
+    }
+  }
+}
+
+// Returns how each member compares with `ours`.
+pub fn Group.compare(self, ours: Words) -> List<Candidate> {
+  claim result.size == @members.size and every at, member in @members {
+    result[at].id == member.id and result[at].is_exact(ours, member.words)
+  }
+
+  sequences = Set.of(ours.sequences())
+  shared = @count_shared(sequences)
+  prove every member in @members {
+    (ours.whole() == member.words.whole()) == ours.is_same_as(member.words)
+  }
+
+  wording = @wordings.position(ours.whole())
+  List.filled_by(@members.size, at => Candidate {
+    id: @members[at].id,
+    similarity: Similarity { shared: shared[at], total: sequences.size + @sizes[at] - shared[at] },
+    is_identical: @wording_positions[at] == wording,
+  })
+}
+
+// Returns how many of the sequences each member has.
+fn Group.count_shared(self, sequences: Set<Str>) -> List<u32> {
+  claim result.size == @members.size and every at, member in @members {
+    result[at] == sequences.count(sequence => member.words.sequences().has(sequence))
+  }
+
+  var shared = List.filled(@members.size, u32(0))
+  all = sequences.keys()
+  for done, own in all {
+    invariant shared.size == @members.size and every at, member in @members {
+      shared[at] == all[..done].count(sequence => member.words.sequences().has(sequence))
+    }
+
+    if @holders.get(own) is some(found) { found.count_in(edit shared) }
+  }
+
+  shared
+}
+
+simd fn Holders.count_in(self, edit counts: [u32]) {
+  claim counts.size == old counts.size
+  claim every at, before in old counts { counts[at] == before + @times(at) }
+
+  match self {
+    :few(positions) => for at in positions { counts[Int(at)] += 1 }
+    :many(flags) => for at, flag in flags { counts[at] += u32(Int(flag)) }
+  }
+}
