@@ -733,6 +733,49 @@ test "an empty document gets a warning, even if it has a match" with scenarios {
   })
 }
 
+test "a scan with only a stamp gets a warning, and is in the reading list" with scenarios {
+  with_index(() => {
+    for name in ["f/lease.txt", "b/loan.txt"] {
+      write_file(name, "Scanned with CamScanner\n".repeat(5))
+    }
+
+    write_file("b/note.txt", "Dyer pays by bank transfer to the account named in this note.\n")
+    write_file(
+      "b/stamp.txt",
+      "Strictly private and confidential. Do not copy, print or pass on.\n".repeat(2),
+    )
+    run_all(["import f f", "review f"])
+    expect output("import b b") == """
+      b/loan.txt
+        warning: it has almost no text, so read its original
+        reviewed match: f/lease.txt (1.0000, 3 of 3 sequences, identical)
+      b/note.txt
+        no reviewed match: 12 words to read
+      b/stamp.txt
+        warning: it has almost no text, so read its original
+        no reviewed match: 22 words to read
+
+      """
+
+    expect output("unread b/loan.txt b/note.txt") == """
+      b/loan.txt
+        warning: it has almost no text, so read its original
+      b/note.txt
+        @ line 1
+          + Dyer pays by bank transfer to the account named in this note.
+      to read: 12 of 27 words
+
+      """
+
+    expect output("report b/loan.txt b/note.txt --against f/lease.txt --json").lines() == [
+      `{"name":"b/loan.txt","words":15,"against":{"name":"f/lease.txt","similarity":1.0000,`
+        + `"shared_sequences":3,"total_sequences":3,"is_identical":true},"passages":[],`
+        + `"almost_no_text":true}`,
+      `{"name":"b/note.txt","words":12,"against":null,"passages":null}`,
+    ]
+  })
+}
+
 test "an undo names a later review that resembles the undone document" with scenarios {
   with_index(() => {
     run_all(["import jan jan", "review jan", "import feb feb", "review feb"])
