@@ -776,6 +776,40 @@ test "a scan with only a stamp gets a warning, and is in the reading list" with 
   })
 }
 
+const no_text = "  warning: it has no text, so read its original"
+const almost_no_text = "  warning: it has almost no text, so read its original"
+
+fn model_warning(all: [Text]) -> Text? {
+  match Set.of(all).size {
+    0 => no_text
+    1..=11 => almost_no_text
+    else => none
+  }
+}
+
+test "every report and list warns of just the documents that have too few different words"
+    with scenarios {
+  different = each(0..=13)
+  (copies, is_read) = (each(1, 15), each(false, true))
+  with_index(() => {
+    all = List.filled_by(different * copies, at => "w{at / copies}")
+    write_file("in/form", if is_read { all.join(" ") } else { prose("a", 10) })
+    write_file("scans/a", all.join("\n"))
+    run_all(["import x in", "review x"])
+
+    warning = model_warning(all)
+    for command in ["import y scans", "report y", "report y --against x/form", "unread y"] {
+      printed = output(command)
+      expect printed.count("warning") == Int(warning is not none)
+      if warning is some(line) { expect printed.starts_with("y/a\n{line}\n") }
+
+      json_line = output("{command} --json")
+      expect json_line.count("almost_no_text") == Int(warning == almost_no_text)
+      if warning == almost_no_text { expect json_line.ends_with(`,"almost_no_text":true}` + "\n") }
+    }
+  })
+}
+
 test "an undo names a later review that resembles the undone document" with scenarios {
   with_index(() => {
     run_all(["import jan jan", "review jan", "import feb feb", "review feb"])
@@ -1206,11 +1240,9 @@ fn model_reading_list(drafts: [Draft], covered: [Int], reviewed: [Int]) -> Text 
       }
     }
 
-    if others.is_empty() {
-      lines.push("x/{id}\n  warning: it has no text, so read its original")
-    }
-
-    if others.any(ids => ids is not none) { lines.push("x/{id}{model_passages(draft, others)}") }
+    warning = model_warning(draft.words()).map(line => "\n{line}") else ""
+    below = warning + model_passages(draft, others)
+    if not below.is_empty() { lines.push("x/{id}{below}") }
   }
 
   total = covered.sum(id => drafts[id].words().size)
@@ -1651,9 +1683,7 @@ fn model_comparisons(
     if id == form or not named.has(id) { continue }
     size = draft.words().size
     lines.push("x/{id}")
-    if size == 0 {
-      lines.push("  warning: it has no text, so read its original")
-    }
+    if model_warning(draft.words()) is some(warning) { lines.push(warning) }
 
     shared = draft.sequences().intersection(drafts[form].sequences()).size
     total = draft.sequences().union(drafts[form].sequences()).size
