@@ -1,10 +1,7 @@
 # Notes
 
 ## Open questions
-- **May a form that nobody has reviewed hide words?** The ticket lets `--against` name any document
-  that `show` would, but rule 5 lets only a reviewed one hide words. Rule 5 is kept: if an unreviewed
-  form would hide words of an unreviewed document, the report fails with exit code 1 and says to
-  review the form. If naming a form should be enough, rule 5 needs that exception.
+None.
 
 ## Rules that must always hold
 1. A similarity that I'm shown is an exact count of the word sequences that the two documents
@@ -55,7 +52,7 @@
   half as much reading. For that, a move counts as a word, and a clause's number as an eighth of one.
 - A moved passage is abridged if it has at least 12 words. An extra copy of a passage is printed
   whole.
-- A document with no words gets a warning, since it may be a scan that gave no text.
+- Page numbers count as different words, so a stamp with one on each of many pages gets no warning.
 - An import passes over files and folders whose names start with a dot, and drops a byte-order mark.
   It refuses the whole batch if that has no files, or has a link, a pipe or a file that isn't UTF-8.
 - Skipped names come in the order of their paths, not counting a folder's final slash. They're given

@@ -33,6 +33,7 @@ document has, and `<` and `>` a passage that was moved.
         > 18 words moved from line 10: Each party shall keep the …
           This Agreement is governed by
     february/memo.txt
+      warning: it has almost no text, so read its original
       no reviewed match: 8 words to read
 
 | `neardup INDEX …` | What it does |
@@ -54,6 +55,11 @@ is 1 for a failure and 2 for a wrong command line.
 `import` passes over files and folders whose names start with a dot, and names each on standard
 error, as in `skipped: .NET licence.txt` or `skipped: legal/.git/`.
 
+A scan may come out with no words, or with just a stamp such as "Scanned with CamScanner". So if a
+document has fewer than 12 different words, every report and `unread` warn you to read its original.
+Its JSON lines end with `"almost_no_text":true`, unless it has no words at all. A longer stamp isn't
+noticed.
+
 ### Working through a batch
 
 `unread` gives a stock clause once, however many contracts have it, and not at all if any reviewed
@@ -65,13 +71,14 @@ contract has it. So it helps with a first batch too. After the commands above,
         + The Buyer shall pay a fee of $21,000 for each quarter, within sixty days of
         + receiving a correct invoice from the Supplier.
     february/memo.txt
+      warning: it has almost no text, so read its original
       @ line 1
         + The lease on the warehouse ends in June.
     to read: 30 of 205 words
 
 1. Read the list from the top. If other contracts that it covers have a passage too, a line such as
    `also in: feb/core.txt, feb/dyer.txt, feb/east.txt and 34 more` follows, and `--json` names them
-   all. If a document has no text, you're warned to read its original.
+   all. If a document has no text, or almost none, you're warned to read its original.
 2. Use `show NAME` to see a passage in its setting, and `report NAME` to see what a contract drops.
 3. Mark what you've finished with `review NAME…`, in the order of `list`. A contract is finished only
    when you've read the list down to its place, even if it has no passage, since its sentences may
@@ -113,6 +120,7 @@ The change at line 14 is new here, since january/acme.txt has it too.
         > 18 words moved from line 10: Each party shall keep the …
           This Agreement is governed by
     february/memo.txt
+      warning: it has almost no text, so read its original
       too far from forms/supply.txt: 8 words to read
 
 - Review the form first. The report leaves out the words that a contract shares with it, so it fails
@@ -302,6 +310,8 @@ a model that compares every pair, and by the built program on 4,000 contracts.
 - Proved: an undo that succeeds has found each such document.
 - Only tested, against a plain model: that each gets its line, the number of sentences, that no other
   document gets a "shares" line, and that a "resembles" line takes its place.
+
+**A document with little or no text gets a warning.** This is only tested, in every report and list.
 
 **An import leaves out no file without naming it.** This is only tested, on random folders.
 

@@ -11,9 +11,18 @@ import ./store { Store }
 import ./words { Words }
 
 // `against` and `passages` are none if the document is too far from the form.
-pub data Comparison { name: Text, words: Size, against: Resemblance?, passages: List<Passage>? }
+pub data Comparison {
+  name: Text,
+  words: Size,
+  against: Resemblance?,
+  passages: List<Passage>?,
+  almost_no_text: Bool = false,
+}
 
-pub Comparison is Json { writes_null = true }
+pub Comparison is Json {
+  writes_null = true
+  omits_defaults = true
+}
 
 // No words are left out unless the form or the document itself has been reviewed.
 spec fn Comparison.hides_only_read_words(self, documents: [Document], id: Id, form: Id) -> Bool {
@@ -92,8 +101,9 @@ fn compare(name: Str, ours: Words, form: Str, theirs: Words, threshold: Threshol
   }
 
   counts = Similarity.between(ours.sequences(), theirs.sequences())
+  almost_no_text = ours.is_almost_no_text()
   if not counts.meets(threshold) {
-    return Comparison { name, words: ours.count(), against: none, passages: none }
+    return Comparison { name, words: ours.count(), against: none, passages: none, almost_no_text }
   }
 
   Comparison {
@@ -101,5 +111,6 @@ fn compare(name: Str, ours: Words, form: Str, theirs: Words, threshold: Threshol
     words: ours.count(),
     against: Resemblance.of(form, counts, ours.is_same_as(theirs)),
     passages: passages.between(theirs, ours),
+    almost_no_text,
   }
 }

@@ -55,9 +55,13 @@ pub data Finding {
   reviewed_match: Resemblance?,
   passages: List<Passage>?,  // Where it differs from the reviewed match, if it has one.
   closer_unreviewed: Resemblance?,
+  almost_no_text: Bool = false,
 }
 
-pub Finding is Json { writes_null = true }
+pub Finding is Json {
+  writes_null = true
+  omits_defaults = true
+}
 
 spec fn Finding.may_be_offered(self, documents: [Document], threshold: Threshold) -> Bool {
   (if @reviewed_match is some(chosen) { chosen.qualifies(documents, :reviewed, threshold) })
@@ -128,6 +132,7 @@ fn examine(index: Store, id: Id, choice: Choice) -> Finding {
     reviewed_match: none,
     passages: none,
     closer_unreviewed: none,
+    almost_no_text: ours.is_almost_no_text(),
   }
 
   if choice.reviewed is some(chosen) {

@@ -61,7 +61,7 @@ test "an import names what it skips, and so does its repeat" with scenarios {
 
     for outcome in ["imported 1 document", "this batch had already been imported"] {
       expect run_command("ix import jan in") == CommandResult {
-        stdout: "jan/a.txt\n  no reviewed match: 5 words to read\n",
+        stdout: "jan/a.txt\n{almost_no_text}\n  no reviewed match: 5 words to read\n",
         stderr: "skipped: .NET licence.txt\nskipped: legal/.git/\n{outcome}\n",
       }
     }
@@ -239,6 +239,7 @@ test "an import shows only what differs from the reviewed match" with scenarios 
           + changed
             a56 a57 a58 a59 a60
       feb/memo
+        warning: it has almost no text, so read its original
         no reviewed match: 10 words to read
 
       """
@@ -714,7 +715,8 @@ test "a report can be JSON lines" with scenarios {
         + `"passages":[{"line":6,"match_line":6,"before":"a50 a51 a52 a53 a54",`
         + `"removed":[{"type":"words","text":"a55"}],"added":[{"type":"words","text":"changed"}],`
         + `"after":"a56 a57 a58 a59 a60"}],"closer_unreviewed":null}`,
-      `{"name":"feb/memo","words":10,"reviewed_match":null,"passages":null,"closer_unreviewed":null}`,
+      `{"name":"feb/memo","words":10,"reviewed_match":null,"passages":null,"closer_unreviewed":null,`
+        + `"almost_no_text":true}`,
     ]
   })
 }
@@ -1135,9 +1137,12 @@ test "the reading list can't send codes to the terminal" with scenarios {
     run_all(["import x odd"])
     expect output("unread x").lines() == [
       "x/a\u{fffd}[8m\u{fffd}",
+      almost_no_text,
       "  @ line 1",
       "    + \u{fffd}[8m",
       "    also in: x/b\u{fffd}[8m\u{fffd}",
+      "x/b\u{fffd}[8m\u{fffd}",
+      almost_no_text,
       "to read: 1 of 2 words",
     ]
   })
@@ -1611,6 +1616,7 @@ test "a form can't hide words until it or the contract has been reviewed" with s
       "feb/lease",
       "  too far from jan/lease: 100 words to read",
       "feb/memo",
+      almost_no_text,
       "  too far from jan/lease: 10 words to read",
     ]
 
@@ -1631,8 +1637,10 @@ test "a form's name can't send codes to the terminal" with scenarios {
     run_all(["import x odd", "review x"])
     expect output("report x --against 'x/a\u{1b}[8m'").lines() == [
       "x/b\u{fffd}[8m",
+      almost_no_text,
       "  against: x/a\u{fffd}[8m (1.0000, 1 of 1 sequences, identical)",
       "x/c",
+      almost_no_text,
       "  too far from x/a\u{fffd}[8m: 1 word to read",
     ]
   })

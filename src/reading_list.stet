@@ -10,10 +10,10 @@ import ./store { Store }
 import ./words { Words }
 
 // What there is to read in one document.
-pub data Entry { name: Text, words: Size, passages: List<Passage> }
+pub data Entry { name: Text, words: Size, passages: List<Passage>, almost_no_text: Bool = false }
 pub data Passage { line: Size, text: Text, also_in: List<Text> }
 
-pub Entry is Json
+pub Entry is Json { omits_defaults = true }
 
 // One or more of a document's sentences in a row, and the covered documents that have them.
 data Run { span: Span, holders: List<Id> }
@@ -154,6 +154,7 @@ fn Entry.of(contents: Catalog, id: Id, text: Str, unread: Holders) -> Entry {
     name: contents.documents[id].name,
     words: document.count(),
     passages: as_passages(contents, document, runs),
+    almost_no_text: document.is_almost_no_text(),
   }
 }
 

@@ -7,8 +7,6 @@ import ./passages { Part, Passage }
 import ./reading_list { Entry }
 import ./words { Words }
 
-const no_text_warning = "  warning: it has no text, so read its original"
-
 // A passage names this many of the other documents that have it, and counts the rest.
 const others_named = 3
 
@@ -82,9 +80,7 @@ fn as_text(finding: Finding) -> Text {
 
   var out = ""
   add_line(edit out, finding.name)
-
-  // Scans that gave no text are all identical, and mustn't pass for one that has been read.
-  if finding.words == 0 { add_line(edit out, no_text_warning) }
+  add_warning(edit out, finding.words, finding.almost_no_text)
 
   if finding.reviewed_match is some(reviewed) {
     add_line(edit out, "  reviewed match: {describe(reviewed)}")
@@ -146,7 +142,7 @@ fn comparison_text(comparison: Comparison, form: Str) -> Text {
 
   var out = ""
   add_line(edit out, comparison.name)
-  if comparison.words == 0 { add_line(edit out, no_text_warning) }
+  add_warning(edit out, comparison.words, comparison.almost_no_text)
   if comparison.against is some(resemblance) {
     add_line(edit out, "  against: {describe(resemblance)}")
   } else {
@@ -184,9 +180,9 @@ pub fn write_reading_list(entries: [Entry], is_json: Bool) -> Text {
 fn add_entry(edit out: Text, entry: Entry) {
   claim prints_entry(out, entry), keeps_lines(old out, out)
 
-  if entry.passages.is_empty() and entry.words > 0 { return }
+  if entry.passages.is_empty() and entry.words > 0 and not entry.almost_no_text { return }
   add_line(edit out, entry.name)
-  if entry.words == 0 { add_line(edit out, no_text_warning) }
+  add_warning(edit out, entry.words, entry.almost_no_text)
   for passage in entry.passages {
     add_line(edit out, "  @ line {passage.line}")
     add_marked(edit out, "+", passage.text)
@@ -233,6 +229,20 @@ spec fn keeps_lines(before: [u8], after: [u8]) -> Bool {
     every line: List<u8> {
       if prints_line(before, mark, line) { prints_line(after, mark, line) }
     }
+  }
+}
+
+// Scans that gave no text, or just a stamp, are identical, and mustn't pass for one that has been
+// read.
+fn add_warning(edit out: Text, word_count: Size, almost_no_text: Bool) {
+  claim keeps_lines(old out, out)
+
+  if word_count == 0 {
+    add_line(edit out, "  warning: it has no text, so read its original")
+  }
+
+  if almost_no_text {
+    add_line(edit out, "  warning: it has almost no text, so read its original")
   }
 }
 

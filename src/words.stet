@@ -5,6 +5,9 @@ import unicode
 
 pub const sequence_words = 5
 
+// A text with fewer different words than this may be just a scanner's stamp.
+const least_different_words = 12
+
 // A document's words. Only white space is ignored, so case and punctuation count.
 pub type Words {
   joined: Text,  // The words, with one space between each two, so that any run is a slice.
@@ -102,6 +105,16 @@ fn Words.push(edit self, word: Str, line: Size) {
 }
 
 pub fn Words.count(self) -> Size { @starts.size }
+
+pub fn Words.is_almost_no_text(self) -> Bool {
+  var different = Set<Str>()
+  for at in 0..@count() {
+    different.add(@run(at, at + 1))
+    if different.size == least_different_words { return false }
+  }
+
+  not different.is_empty()
+}
 
 // All the words, with spaces between them.
 pub fn Words.whole(self) -> Str { @joined }
