@@ -66,6 +66,7 @@ fn find_holders(members: [Member]) -> Map<Str, Holders> {
 
   var holders = Map<Str, Holders>()
   for at, member in members {
+    // The members so far are listed under just their own sequences, and the rest under none.
     invariant lists_all(holders, members[..at])
     invariant every later in at..members.size {
       every sequence: Text { times_listed(holders, sequence, later) == 0 }
