@@ -9,8 +9,10 @@ import ./similarity { Threshold }
 import ./store { Store }
 import ./words { Words }
 
-// Only this many undone documents are in memory at once.
+// Only this many undone documents are in memory at once, or fewer if they'd have more bytes than
+// this.
 const texts_at_once = 1024
+const bytes_at_once = 100_000_000
 
 // Document `id` is still reviewed, and its review may rest on `other`, which it resembles.
 pub spec fn may_have_leaned(
@@ -59,11 +61,12 @@ pub fn closest(index: Store, undone: [Id], threshold: Threshold) -> List<Candida
     }
   }
 
+  group_size = choose_group_size(index.catalog, undone)
   var best = List<Candidate?>.filled(index.catalog.documents.size, none)
   spec var done = 0
-  for chunk in undone.chunks(texts_at_once) {
+  for chunk in undone.chunks(group_size) {
     invariant 0 <= done <= undone.size, best.size == index.catalog.documents.size
-    invariant _rest.remaining() == undone[done..].chunks(texts_at_once).remaining()
+    invariant _rest.remaining() == undone[done..].chunks(group_size).remaining()
     invariant every texts: List<Text> {
       if index_holds(texts) {
         every id, held in best {
@@ -78,6 +81,12 @@ pub fn closest(index: Store, undone: [Id], threshold: Threshold) -> List<Candida
   }
 
   best
+}
+
+fn choose_group_size(contents: Catalog, undone: [Id]) -> Int {
+  total =
+    undone.sum(id => contents.documents[id].place?.extent.size else panic("none is withdrawn"))
+  (bytes_at_once * undone.size / max(total, 1)).clamp(1, texts_at_once)
 }
 
 fn closer(held: Candidate?, found: Candidate?) -> Candidate? {
