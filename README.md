@@ -197,7 +197,7 @@ about 600 MB if nothing repeats. The slowest that was tried, with texts of only 
 took 15 s.
 
 `--against` uses no keys, and compares each document with the form exactly. For 5,000 contracts of
-5,000 words, that takes about 1.5 s and 130 MB if they have some 50 edits each. It took up to 10 s
+5,000 words, that takes about 2 s and 130 MB if they have some 50 edits each. It took up to 10 s
 and 730 MB at a low threshold, when they differed from the form throughout.
 
 ## What's proved and what's tested
@@ -215,8 +215,8 @@ read. Three things that the rules below rely on are only tested:
   five of them, or all of a shorter text. A match's counts are the exact counts for the two texts,
   its similarity is rounded down, and it says "identical" just when the words are the same. A
   similarity meets the threshold just when its exact fraction does.
-- Checked at run time: candidates are compared in a quicker way. Each reported one is counted again
-  by the proved comparison, and the program stops if the two differ.
+- Checked at run time: a report's candidates are compared in a quicker way. Each reported one is
+  counted again by the proved comparison, and the program stops if the two differ.
 - Only tested: the quick counts for the candidates that lose.
 
 **Nothing that's withdrawn, or below the threshold, is offered.**
@@ -321,8 +321,8 @@ a model that compares every pair, and by the built program on 4,000 contracts.
   back, and that a damaged text leaves the index's files as they were.
 
 **A command happens whole or not at all.**
-- Proved: an import saves the catalog at most once, and only after its segment is sealed. `compact`
-  removes the segments that it merged only after it has saved the catalog.
+- Proved: an import saves the catalog at most once, and only after its segment is sealed. If `compact`
+  changes the catalog's segments, it deletes none until it has saved the catalog.
 - Checked at run time: whatever is read from the index is checked against its checksum.
 - Only tested: a simulated kill, power loss and disk failure at a command's file operations, and
   commands that run at the same time.
@@ -331,8 +331,8 @@ a model that compares every pair, and by the built program on 4,000 contracts.
 - Proved: other commands delete nothing but unfinished saves, and `compact` deletes segments only
   after it has read every remaining text. A segment is written only under a name that was just seen to
   be free.
-- Only tested, on random histories in which older catalogs are put back: which segments `compact`
-  deletes.
+- Only tested, on random histories in which older catalogs are put back: that `compact` deletes just
+  the segments that the catalog doesn't list.
 
 **A command stays in the index that it opened,** even if its folder is moved or its link is switched.
 - Proved: a command opens at most one folder as an index, and uses no other path except to read a batch.

@@ -1,5 +1,8 @@
 # Reviews
 
+Bugs 1 to 4 have been fixed, and a scan with only a stamp now gets a warning. The owner decided that
+the other points need no change.
+
 ## 2027-01-07, at 6b5cc61
 
 Two bugs, both seen on the built program. None was found in `report --against` itself.
