@@ -166,8 +166,9 @@ any threshold.
 - A `compact` that succeeds erases every segment that the catalog doesn't list, such as a killed
   import's. So if you put back an older catalog, you can return to the newer one only until then.
 - Words are split only at white space, so near copies in Chinese, Japanese or Thai may be missed.
-- Invisible characters, such as a zero-width space, are printed as they are. So a `-` word and a `+`
-  word can look alike.
+- Control characters and direction marks are printed as U+FFFD, except in JSON, and by `show` to a
+  file or a pipe. Other invisible characters, such as a zero-width space, are printed as they are, so
+  a `-` word and a `+` word can look alike.
 
 ## How it works
 
