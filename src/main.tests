@@ -328,11 +328,7 @@ test "a damaged index gives an error or the right answer" (is_catalog: Bool, pos
   with_index(() => {
     run_all(["import jan jan", "review jan"])
     right = output("import feb feb")
-    path = if is_catalog { "ix/catalog" } else { "ix/segment-1" }
-    var saved = read_file_bytes(path) else panic("the import wrote it")
-    at = Int(position) * 37 % saved.size
-    saved[at] ^= 4
-    write_file(path, saved)
+    at = flip_byte(if is_catalog { "ix/catalog" } else { "ix/segment-1" }, position)
 
     // Only the text of the loan, which is no candidate, goes unread.
     ran = run_command("ix report feb")
@@ -375,17 +371,33 @@ test "compacting fails on a ruined text, even with nothing to merge or erase" wi
   })
 }
 
+fn saved_bytes(path: Str) -> List<u8> {
+  read_file_bytes(path) else panic("the index has that file")
+}
+
+// Drawn numbers tend to be small, so this spreads them over the file.
+fn position_in(saved: [u8], drawn: u16) -> Int { Int(drawn) * 37 % saved.size }
+
+// Changes one byte of a file, and returns its position.
+fn flip_byte(path: Str, drawn: u16) -> Int {
+  var saved = saved_bytes(path)
+  at = position_in(saved, drawn)
+  saved[at] ^= 4
+  write_file(path, saved)
+  at
+}
+
 type Damage = flip(u16) | cut(u16) | remove
 
 fn Damage.apply(self, path: Str) {
-  var saved = read_file_bytes(path) else panic("the index has that file")
   match self {
-    :flip(position) => saved[Int(position) * 37 % saved.size] ^= 4
-    :cut(position) => saved.truncate(Int(position) * 37 % saved.size)
-    :remove => return remove_file(path)
+    :flip(drawn) => _ = flip_byte(path, drawn)
+    :cut(drawn) => {
+      saved = saved_bytes(path)
+      write_file(path, saved[..position_in(saved, drawn)])
+    }
+    :remove => remove_file(path)
   }
-
-  write_file(path, saved)
 }
 
 // What follows the import of jan, and the segment that then holds what's left of it.
@@ -397,11 +409,7 @@ table History   | commands: Str                       | segment: Str {
   all_erased    | "withdraw jan,compact"              | "ix/segment-2"
 }
 
-fn saved_catalog() -> List<u8> { read_file_bytes("ix/catalog") else panic("init wrote it") }
-
-fn index_files() -> List<List<u8>?> {
-  [read_file_bytes("ix/catalog")] + List.filled_by(5, n => read_file_bytes("ix/segment-{n}"))
-}
+fn saved_catalog() -> List<u8> { saved_bytes("ix/catalog") }
 
 test "compacting a damaged index mends it, or if a text is lost, fails and changes nothing" (
   history: History,
@@ -425,9 +433,9 @@ test "compacting a damaged index mends it, or if a text is lost, fails and chang
       expect names.map(name => output("report {name}")) == reports
       run_all(["import again jan"])
     } else {
-      damaged = index_files()
+      damaged = files_in("ix")
       expect run_command("ix compact").exit_code == 1
-      expect index_files() == damaged
+      expect files_in("ix") == damaged
     }
   })
 }
@@ -435,9 +443,9 @@ test "compacting a damaged index mends it, or if a text is lost, fails and chang
 test "compacting doesn't rewrite a sound index that has nothing to merge or erase" with scenarios {
   with_index(() => {
     run_all(["import jan jan"])
-    before = index_files()
+    before = files_in("ix")
     run_all(["compact"])
-    expect index_files() == before
+    expect files_in("ix") == before
   })
 }
 
@@ -617,7 +625,7 @@ test "whenever its link is switched, a command finishes in the index that it ope
   operation = each(1..=150)
   with_index(() => {
     run_all(["import jan jan", "review jan", "import feb feb", "review feb/lease"])
-    for (name, contents) in old_index { write_file("other/{name}", contents) }
+    install_old_index("other")
     file_details.make_symlink("ix", "current")
     file_details.make_symlink("other", "next")
 
@@ -781,6 +789,12 @@ test "a scan with only a stamp gets a warning, and is in the reading list" with 
 const no_text = "  warning: it has no text, so read its original"
 const almost_no_text = "  warning: it has almost no text, so read its original"
 
+// How a similarity is printed after a document's name.
+fn model_similarity(shared: Int, total: Int, is_identical: Bool) -> Text {
+  fraction = "{shared / total}.{(shared * 10_000 / total % 10_000).zero_pad(4)}"
+  "({fraction}, {shared} of {total} sequences{if is_identical { ", identical" } else { "" }})"
+}
+
 fn model_warning(all: [Text]) -> Text? {
   match Set.of(all).size {
     0 => no_text
@@ -878,7 +892,7 @@ test "an undo's list names no withdrawn document, on either side" with scenarios
 
 test "old marks come before new ones, and in either order among themselves" with scenarios {
   with_index(() => {
-    for (name, contents) in old_index { write_file("ix/{name}", contents) }
+    install_old_index("ix")
     run_all(["review jan feb"])
     expect output("review --undo feb/b") == ""
     expect output("review --undo feb/a --threshold 0.9").lines() == [
@@ -943,7 +957,11 @@ const contracts: List<Contract> = [
 ]
 
 // An index of those, from before marks had an order, in which jan and then feb/a were reviewed.
-const old_index = embed "old_index/"
+const old_files = embed "old_index/"
+
+fn install_old_index(folder: Str) {
+  for (name, contents) in old_files { write_file("{folder}/{name}", contents) }
+}
 
 fn Contract.words(self) -> List<Text> {
   List.filled_by(100, at => if @edits.has(at) { "edit" } else { "{@template}{at}" })
@@ -980,9 +998,8 @@ fn model_undo(before: [Mark], after: [Mark], percent: Int) -> Text {
 
     total = 2 * 96 - shared
     if shared * 100 < percent * total { continue }
-    fraction = "{shared / total}.{(shared * 10_000 / total % 10_000).zero_pad(4)}"
-    out.add("check again: {contract.name} resembles {closest} ({fraction}, {shared} of {total}")
-    out.add(if shared == total { " sequences, identical)\n" } else { " sequences)\n" })
+    counts = model_similarity(shared, total, is_identical: shared == total)
+    out.add("check again: {contract.name} resembles {closest} {counts}\n")
   }
 
   out
@@ -990,7 +1007,11 @@ fn model_undo(before: [Mark], after: [Mark], percent: Int) -> Text {
 
 type Pick = Int where 0 <= it < 7
 type Picks = List<Pick> where 1 <= it.size <= 4
+
 type Percent = Int where 1 <= it <= 100
+
+fn as_threshold(percent: Percent) -> Text { "{percent / 100}.{(percent % 100).zero_pad(2)}" }
+
 type Step = review(Picks) | undo(Picks, Percent?) | compact
 type Steps = List<Step> where it.size <= 10
 
@@ -1002,7 +1023,7 @@ test "an undo lists what a plain model does, and changes only the named marks" (
   with_index(() => {
     var marks = List.filled(contracts.size, Mark.absent)
     if starts_old {
-      for (name, contents) in old_index { write_file("ix/{name}", contents) }
+      install_old_index("ix")
       for id in 0..5 { marks[id] = :inherited }
     } else {
       for contract in contracts { write_file("in/{contract.name}", contract.words().join(" ")) }
@@ -1022,9 +1043,7 @@ test "an undo lists what a plain model does, and changes only the named marks" (
           before = copy marks
           for id in ids { marks[id] = :absent }
           var command = "review --undo {ids.map(id => contracts[id].name).join(" ")}"
-          if percent is some(n) {
-            command.add(" --threshold {n / 100}.{(n % 100).zero_pad(2)}")
-          }
+          if percent is some(n) { command.add(" --threshold {as_threshold(n)}") }
 
           expect output(command) == model_undo(before, marks, percent else 70)
         }
@@ -1072,7 +1091,7 @@ fn import_stock_clauses() {
 test "the reading list gives each unread sentence once, and changes nothing" with scenarios {
   with_index(() => {
     import_stock_clauses()
-    before = index_files()
+    before = files_in("ix")
     expect run_command("ix unread jan") == CommandResult {
       stdout: """
         jan/b.txt
@@ -1094,7 +1113,7 @@ test "the reading list gives each unread sentence once, and changes nothing" wit
         """,
     }
 
-    expect index_files() == before
+    expect files_in("ix") == before
     run_all(["review jan"])
     expect output("unread jan") == "to read: 0 of 0 words\n"
     expect output("unread jan --json") == ""
@@ -1150,7 +1169,7 @@ test "the reading list can't send codes to the terminal" with scenarios {
 
 test "the reading list works on an old index" with scenarios {
   with_index(() => {
-    for (name, contents) in old_index { write_file("ix/{name}", contents) }
+    install_old_index("ix")
     expect output("unread feb")
       == "feb/c\n  @ line 1\n    + {contracts[6].words().join(" ")}\nto read: 100 of 200 words\n"
   })
@@ -1326,7 +1345,7 @@ test "a sentence isn't doubtful while a review that's no later has it" with scen
 
 test "an old mark comes before a new one that shares its sentence" with scenarios {
   with_index(() => {
-    for (name, contents) in old_index { write_file("ix/{name}", contents) }
+    install_old_index("ix")
     write_file("mar/long", "{prose("c", 30)} end. {contracts[3].words().join(" ")}")
     run_all(["import mar mar", "review mar"])
     expect output("review --undo jan/d")
@@ -1441,9 +1460,7 @@ fn model_resemblance(drafts: [Draft], id: Int, earlier: [Int], threshold: Thresh
     if shared * 10_000 < threshold.units * total or score <= best { continue }
 
     best = score
-    fraction = "{shared / total}.{(shared * 10_000 / total % 10_000).zero_pad(4)}"
-    counts = "{shared} of {total} sequences{if is_copy { ", identical" } else { "" }}"
-    line = "check again: x/{id} resembles x/{other} ({fraction}, {counts})"
+    line = "check again: x/{id} resembles x/{other} {model_similarity(shared, total, is_copy)}"
   }
 
   line
@@ -1502,7 +1519,7 @@ test "a report against the form shows a clause that the match has too, and chang
   with_index(() => {
     import_form_and_contracts()
     run_all(["review jan/form.txt jan/acme.txt"])
-    before = index_files()
+    before = files_in("ix")
     expect run_command("ix report jan --against jan/form.txt") == CommandResult {
       stdout: """
         jan/acme.txt
@@ -1532,7 +1549,7 @@ test "a report against the form shows a clause that the match has too, and chang
         """,
     }
 
-    expect index_files() == before
+    expect files_in("ix") == before
     expect output("report jan/bolt.txt") == """
       jan/bolt.txt
         reviewed match: jan/acme.txt (0.9655, 56 of 58 sequences)
@@ -1663,7 +1680,7 @@ test "a report against the form needs just its own texts, and no keys" with scen
 
 test "a report against an old index's form works" with scenarios {
   with_index(() => {
-    for (name, contents) in old_index { write_file("ix/{name}", contents) }
+    install_old_index("ix")
     expect output("report feb/b --against jan/a")
       == "feb/b\n  against: jan/a (1.0000, 96 of 96 sequences, identical)\n"
   })
@@ -1703,9 +1720,8 @@ fn model_comparisons(
     }
 
     if size > 0 and not reviewed.has(form) and not reviewed.has(id) { return none }
-    fraction = "{shared / total}.{(shared * 10_000 / total % 10_000).zero_pad(4)}"
-    note = if draft.words() == drafts[form].words() { ", identical" } else { "" }
-    lines.push("  against: x/{form} ({fraction}, {shared} of {total} sequences{note})")
+    is_copy = draft.words() == drafts[form].words()
+    lines.push("  against: x/{form} {model_similarity(shared, total, is_copy)}")
   }
 
   lines
@@ -1721,7 +1737,7 @@ test "a report against any form is what a plain model gives" (
   with_index(() => {
     import_drafts(drafts)
     run_all(["review {draft_names(reviewed)}"])
-    threshold = "{percent / 100}.{(percent % 100).zero_pad(2)}"
+    threshold = as_threshold(percent)
     for form in 0..drafts.size {
       ran = run_command("ix report {draft_names(named)} --against x/{form} --threshold {threshold}")
       if model_comparisons(drafts, named, form, reviewed, percent) is some(lines) {
