@@ -5,6 +5,13 @@ import server/scenarios {
   CommandResult, check_all_or_nothing, check_concurrent, count_files_containing, main_host,
   read_file_bytes, remove_file, run_command, write_file,
 }
+import ./scenes/helpers/drafts {
+  Draft, Percent, Pick, Picks, as_threshold, draft_names, import_drafts,
+}
+import ./scenes/helpers/index_files { Damage, files_in, flip_byte, saved_catalog, segment_files }
+import ./scenes/helpers/models { almost_no_text, model_sentences, model_similarity, model_warning }
+import ./scenes/helpers/old_index { contracts, install_old_index }
+import ./scenes/helpers/stock_clauses { delivery, ending, import_stock_clauses }
 
 // Returns lines of ten words each, such as "a0 a1 … a9", with no word repeated.
 fn prose(prefix: Str, lines: Size) -> Text {
@@ -32,7 +39,7 @@ fn output(command: Str) -> Text {
   ran.stdout
 }
 
-fn run_all(commands: [Str]) {
+pub fn run_all(commands: [Str]) {
   for command in commands { _ = output(command) }
 }
 
@@ -371,35 +378,6 @@ test "compacting fails on a ruined text, even with nothing to merge or erase" wi
   })
 }
 
-fn saved_bytes(path: Str) -> List<u8> {
-  read_file_bytes(path) else panic("the index has that file")
-}
-
-// Drawn numbers tend to be small, so this spreads them over the file.
-fn position_in(saved: [u8], drawn: u16) -> Int { Int(drawn) * 37 % saved.size }
-
-// Changes one byte of a file, and returns its position.
-fn flip_byte(path: Str, drawn: u16) -> Int {
-  var saved = saved_bytes(path)
-  at = position_in(saved, drawn)
-  saved[at] ^= 4
-  write_file(path, saved)
-  at
-}
-
-type Damage = flip(u16) | cut(u16) | remove
-
-fn Damage.apply(self, path: Str) {
-  match self {
-    :flip(drawn) => _ = flip_byte(path, drawn)
-    :cut(drawn) => {
-      saved = saved_bytes(path)
-      write_file(path, saved[..position_in(saved, drawn)])
-    }
-    :remove => remove_file(path)
-  }
-}
-
 // What follows the import of jan, and the segment that then holds what's left of it.
 table History   | commands: Str                       | segment: Str {
   alone         | "review jan"                        | "ix/segment-1"
@@ -408,8 +386,6 @@ table History   | commands: Str                       | segment: Str {
   one_withdrawn | "withdraw jan/lease"                | "ix/segment-1"
   all_erased    | "withdraw jan,compact"              | "ix/segment-2"
 }
-
-fn saved_catalog() -> List<u8> { saved_bytes("ix/catalog") }
 
 test "compacting a damaged index mends it, or if a text is lost, fails and changes nothing" (
   history: History,
@@ -528,19 +504,6 @@ table Change | arguments: Str {
   refused    | "review typo"
   compact    | "compact"
 }
-
-// The files that are in a folder, by name.
-fn files_in(folder: Str) -> Map<Text, List<u8>> {
-  main_host().edit_disk(
-    disk => Map.of_pairs(
-      disk.files.filter_map(
-        (path, contents) => (copy try path.strip_prefix("{folder}/"), copy contents)
-      )
-    )
-  )
-}
-
-fn segment_files() -> Map<Text, List<u8>> { files_in("ix").filter((name, _) => name != "catalog") }
 
 // Before each change, one of the earlier catalogs may be put back.
 type Restores = List<(u8?, Change)> where it.size <= 6
@@ -786,23 +749,6 @@ test "a scan with only a stamp gets a warning, and is in the reading list" with 
   })
 }
 
-const no_text = "  warning: it has no text, so read its original"
-const almost_no_text = "  warning: it has almost no text, so read its original"
-
-// How a similarity is printed after a document's name.
-fn model_similarity(shared: Int, total: Int, is_identical: Bool) -> Text {
-  fraction = "{shared / total}.{(shared * 10_000 / total % 10_000).zero_pad(4)}"
-  "({fraction}, {shared} of {total} sequences{if is_identical { ", identical" } else { "" }})"
-}
-
-fn model_warning(all: [Text]) -> Text? {
-  match Set.of(all).size {
-    0 => no_text
-    1..=11 => almost_no_text
-    else => none
-  }
-}
-
 test "every report and list warns of just the documents that have too few different words"
     with scenarios {
   different = each(0..=13)
@@ -941,38 +887,6 @@ test "an undo stands when damage fails its list" with scenarios {
   })
 }
 
-// A copy of a template, with some of its 100 words changed.
-data Contract { name: Text, template: Text, edits: List<Int> }
-
-// These are in the order of `list`. With one to four edits between them, two are 0.90, 0.81, 0.72
-// or 0.65 alike.
-const contracts: List<Contract> = [
-  Contract { name: "jan/a", template: "a", edits: [] },
-  Contract { name: "jan/b", template: "a", edits: [15] },
-  Contract { name: "jan/c", template: "a", edits: [15, 35] },
-  Contract { name: "jan/d", template: "b", edits: [] },
-  Contract { name: "feb/a", template: "a", edits: [55] },
-  Contract { name: "feb/b", template: "a", edits: [] },
-  Contract { name: "feb/c", template: "a", edits: [55, 75] },
-]
-
-// An index of those, from before marks had an order, in which jan and then feb/a were reviewed.
-const old_files = embed "old_index/"
-
-fn install_old_index(folder: Str) {
-  for (name, contents) in old_files { write_file("{folder}/{name}", contents) }
-}
-
-fn Contract.words(self) -> List<Text> {
-  List.filled_by(100, at => if @edits.has(at) { "edit" } else { "{@template}{at}" })
-}
-
-// Each edit that only one of them has changes five of their 96 sequences.
-fn Contract.shared_with(self, other: Contract) -> Int {
-  if @template != other.template { return 0 }
-  96 - 5 * (@edits + other.edits).count(at => @edits.has(at) != other.edits.has(at))
-}
-
 type Mark = absent | inherited | by_step(Int)
 
 fn Mark.may_follow(self, other: Mark) -> Bool {
@@ -1004,13 +918,6 @@ fn model_undo(before: [Mark], after: [Mark], percent: Int) -> Text {
 
   out
 }
-
-type Pick = Int where 0 <= it < 7
-type Picks = List<Pick> where 1 <= it.size <= 4
-
-type Percent = Int where 1 <= it <= 100
-
-fn as_threshold(percent: Percent) -> Text { "{percent / 100}.{(percent % 100).zero_pad(2)}" }
 
 type Step = review(Picks) | undo(Picks, Percent?) | compact
 type Steps = List<Step> where it.size <= 10
@@ -1054,38 +961,6 @@ test "an undo lists what a plain model does, and changes only the named marks" (
         == marks.map(mark => mark != :absent)
     }
   })
-}
-
-const delivery = "The Supplier shall deliver the goods within thirty days of each order."
-const secrecy = "Each party shall keep the other's information in confidence at all times."
-const ending = "The Buyer may end this Agreement at once if the Supplier changes owners."
-
-// Imports contracts that share those clauses as jan, and reviews the first.
-fn import_stock_clauses() {
-  write_file("in/a.txt", "{delivery}\n\n{secrecy}\n")
-  write_file(
-    "in/b.txt",
-    """
-      Each party shall keep the other's
-      information in confidence at all times.
-
-      4. Fees.
-
-      The Buyer shall pay $21,000 for each quarter within sixty days.
-      Late payments bear interest at four percent a year until they are made.
-
-      The Buyer may end this Agreement at once
-      if the Supplier changes owners.
-
-      """,
-  )
-  write_file("in/c.txt", "{ending}\n{ending}\n{delivery} No exceptions.\n")
-  write_file("in/d.txt", "{secrecy} {ending} {delivery}\n")
-  write_file("in/e.txt", "{ending}\n")
-  write_file("in/f.txt", "{delivery}\n{ending}\n")
-  write_file("in/g.txt", "{delivery} {secrecy}\n")
-  write_file("in/scan.txt", "\n")
-  run_all(["import jan in", "review jan/a.txt"])
 }
 
 test "the reading list gives each unread sentence once, and changes nothing" with scenarios {
@@ -1201,48 +1076,6 @@ test "the reading list counts the words of any text" (text: Text) with scenarios
     expect output("unread x").ends_with("\nto read: {to_read} of {all.size} words\n")
   })
 }
-
-// There are few clauses, so they repeat, and the last two are too short to stand alone.
-const clause_sizes = [12, 12, 13, 20, 1, 11]
-
-type Clause = Int where 0 <= it < 6
-type Clauses = List<Clause> where it.size <= 6
-type LineWidth = Int where 1 <= it <= 30
-data Draft { clauses: Clauses, words_per_line: LineWidth }
-
-fn Draft.words(self) -> List<Text> {
-  @clauses.flat_map(clause => List.filled(clause_sizes[clause] - 1, "c{clause}") + ["end."])
-}
-
-fn Draft.text(self) -> Text {
-  var text = ""
-  for line in @words().chunks(@words_per_line) { text.add("{line.join("  ")}\n") }
-  text
-}
-
-fn Draft.sentences(self) -> List<List<Text>> { model_sentences(@words()) }
-
-fn model_sentences(all: [Text]) -> List<List<Text>> {
-  var pieces = List<List<Text>>(), rest = copy all
-  while not rest.is_empty() {
-    size = List
-        .filled_by(rest.size, n => n)
-        .find_where(n => n >= 12 and rest.size - n >= 12 and rest[n - 1].ends_with("."))
-      else rest.size
-    pieces.push(copy rest[..size])
-    rest.remove_range(0, size)
-  }
-
-  pieces
-}
-
-// Imports up to ten drafts, as x/0, x/1 and so on.
-fn import_drafts(drafts: [Draft]) {
-  for id, draft in drafts { write_file("in/{id}", draft.text()) }
-  run_all(["import x in"])
-}
-
-fn draft_names(picks: [Pick]) -> Text { picks.map(id => "x/{id}").join(" ") }
 
 // What `unread` should print. It searches every draft for each sentence.
 fn model_reading_list(drafts: [Draft], covered: [Int], reviewed: [Int]) -> Text {
@@ -1389,11 +1222,6 @@ test "an undo reads no text unless a review is later" with scenarios {
     write_file("ix/segment-{each(1, 2)}", "ruined\n")
     expect output("review --undo feb/lease") == ""
   })
-}
-
-fn Draft.sequences(self) -> Set<Text> {
-  all = @words()
-  Set.of(List.filled_by(max(all.size - 4, 1), at => all[at..].first_items(5).join(" ")))
 }
 
 // What an undo should print at a threshold of 1, as far as the word "resembles". A draft's mark is
