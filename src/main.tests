@@ -1,27 +1,23 @@
-// These tests run the real main on a simulated machine.
-import file_details
-import sim
-import server/scenarios {
-  CommandResult, check_all_or_nothing, check_concurrent, count_files_containing, main_host,
-  read_file_bytes, remove_file, run_command, write_file,
-}
+// A scene runs the real main on a simulated machine. This file sets one up, and tests the command
+// as a whole. Each of its jobs has a file in scenes/.
+import server/scenarios { CommandResult, check_all_or_nothing, run_command, write_file }
 import ./scenes/helpers/drafts {
   Draft, Percent, Pick, Picks, as_threshold, draft_names, import_drafts,
 }
-import ./scenes/helpers/index_files { Damage, files_in, flip_byte, saved_catalog, segment_files }
+import ./scenes/helpers/index_files { files_in, flip_byte, saved_catalog }
 import ./scenes/helpers/models { almost_no_text, model_sentences, model_similarity, model_warning }
 import ./scenes/helpers/old_index { contracts, install_old_index }
 import ./scenes/helpers/stock_clauses { delivery, ending, import_stock_clauses }
 
 // Returns lines of ten words each, such as "a0 a1 … a9", with no word repeated.
-fn prose(prefix: Str, lines: Size) -> Text {
+pub fn prose(prefix: Str, lines: Size) -> Text {
   List
     .filled_by(lines, line => List.filled_by(10, i => "{prefix}{line * 10 + i}").join(" ") + "\n")
     .join("")
 }
 
 // Runs a scene with an empty index in ix, and two folders to import.
-fn with_index(scene: fn()) {
+pub fn with_index(scene: fn()) {
   scenarios.run(main, autostart: false, () => {
     write_file("jan/lease", prose("a", 10))
     write_file("jan/sub/loan", prose("b", 10))
@@ -33,7 +29,7 @@ fn with_index(scene: fn()) {
 }
 
 // Runs a command on the index, which has to succeed, and returns what it printed.
-fn output(command: Str) -> Text {
+pub fn output(command: Str) -> Text {
   ran = run_command("ix {command}")
   expect ran is CommandResult { exit_code: 0, .. }
   ran.stdout
@@ -43,96 +39,8 @@ pub fn run_all(commands: [Str]) {
   for command in commands { _ = output(command) }
 }
 
-fn refusal(message: Str) -> CommandResult {
+pub fn refusal(message: Str) -> CommandResult {
   CommandResult { exit_code: 1, stderr: "neardup: {message}\n" }
-}
-
-test "imported documents are listed and kept" with scenarios {
-  with_index(() => {
-    write_file("jan/.DS_Store", [0xff])
-    write_file("jan/.git/config", [0xff])
-    expect run_command("ix import jan jan").stderr
-      == "skipped: .DS_Store\nskipped: .git/\nimported 2 documents\n"
-    remove_file("jan/lease")
-    expect output("list") == "unreviewed jan/lease\nunreviewed jan/sub/loan\n"
-    expect output("show jan/lease") == prose("a", 10)
-    expect run_command("ix show jan") == refusal("no document is named jan")
-  })
-}
-
-test "an import names what it skips, and so does its repeat" with scenarios {
-  with_index(() => {
-    for name in ["a.txt", ".NET licence.txt", "legal/.git/config", "legal/.git/.keep"] {
-      write_file("in/{name}", "You may not sell it.")
-    }
-
-    for outcome in ["imported 1 document", "this batch had already been imported"] {
-      expect run_command("ix import jan in") == CommandResult {
-        stdout: "jan/a.txt\n{almost_no_text}\n  no reviewed match: 5 words to read\n",
-        stderr: "skipped: .NET licence.txt\nskipped: legal/.git/\n{outcome}\n",
-      }
-    }
-  })
-}
-
-test "a batch of dot files alone is refused, and they're named safely" with scenarios {
-  with_index(() => {
-    write_file("in/.a\u{1b}[8m\nb", "words")
-    expect run_command("ix import jan in") == CommandResult {
-      exit_code: 1,
-      stderr: "skipped: .a\u{fffd}[8m\u{fffd}b\nneardup: the batch's folder has no documents\n",
-    }
-  })
-}
-
-// Some of these sort before a slash and some after it.
-const folder_names: List<Text> = ["a", "a.b", ".git", "..old"]
-const file_names: List<Text> = ["a.txt", "z.", ".git-log", ".gitignore"]
-
-type NamePick = Int where 0 <= it < 4
-data DrawnFile { folders: List<NamePick>, name: NamePick } where folders.size <= 3
-
-test "each file is in the batch, or it or its folder is named as skipped" (files: List<DrawnFile>)
-    with scenarios {
-  with_index(() => {
-    write_file("in/first", "words")
-    var kept = Set<Text>(), skipped = Set<Text>()
-    kept.add("first")
-    for file in files {
-      names = file.folders.map(at => "{folder_names[at]}/") + [file_names[file.name]]
-      write_file("in/{names.join("")}", "words")
-      if names.find_where(name => name.starts_with(".")) is some(at) {
-        skipped.add(names[..at + 1].join(""))
-      } else {
-        kept.add(names.join(""))
-      }
-    }
-
-    notes = skipped.keys().sorted_by(path => path.trim_suffix("/")).map(path => "skipped: {path}\n")
-    expect run_command("ix import x in").stderr
-      == notes.join("") + "imported {kept.size.with_noun("document", "documents")}\n"
-    expect output("list") == kept.keys().sorted().map(path => "unreviewed x/{path}\n").join("")
-  })
-}
-
-test "a batch is imported once, and its name can't be used for another" with scenarios {
-  with_index(() => {
-    run_all(["import jan jan"])
-    expect run_command("ix import jan jan").stderr == "this batch had already been imported\n"
-    write_file("jan/lease", "other words")
-    expect run_command("ix import jan jan")
-      == refusal("there's already a batch named jan, with other contents")
-    expect output("list").lines().size == 2
-  })
-}
-
-test "one file that isn't text refuses the whole batch" with scenarios {
-  with_index(() => {
-    write_file("jan/scan.pdf", [0xff])
-    expect run_command("ix import jan jan") == refusal("\"jan/scan.pdf\": it isn't UTF-8 text")
-    expect output("list") == ""
-    expect read_file_bytes("ix/segment-1") is none
-  })
 }
 
 test "only init makes an index, and only in an empty folder" with scenarios {
@@ -148,90 +56,6 @@ test "only init makes an index, and only in an empty folder" with scenarios {
 
 test "whatever fails, an index is made or isn't" with scenarios {
   with_index(() => check_all_or_nothing("other init", reads: ["other list"]))
-}
-
-test "whatever fails, an import adds its whole batch or nothing" with scenarios {
-  with_index(() => {
-    run_all(["import jan jan"])
-    check_all_or_nothing("ix import feb feb", reads: ["ix list", "ix report feb"])
-  })
-}
-
-test "documents are marked by name or by batch" with scenarios {
-  with_index(() => {
-    run_all(["import jan jan", "import feb feb", "withdraw feb/memo"])
-    expect run_command("ix review jan feb jan/lease").stderr == "reviewed 3 documents\n"
-    run_all(["review --undo jan/sub"])
-    expect output("list").lines() == [
-      "reviewed   jan/lease",
-      "unreviewed jan/sub/loan",
-      "reviewed   feb/lease",
-      "withdrawn  feb/memo",
-    ]
-  })
-}
-
-test "a mark doesn't reach a copy, a longer name or a later import" with scenarios {
-  (command, status) = each(("review", "reviewed  "), ("withdraw", "withdrawn "))
-  with_index(() => {
-    run_all(["import jan jan", "import january jan", "{command} jan", "import again jan"])
-    expect output("list").lines() == [
-      "{status} jan/lease",
-      "{status} jan/sub/loan",
-      "unreviewed january/lease",
-      "unreviewed january/sub/loan",
-      "unreviewed again/lease",
-      "unreviewed again/sub/loan",
-    ]
-  })
-}
-
-test "one wrong name changes nothing" with scenarios {
-  with_index(() => {
-    run_all(["import jan jan"])
-    expect run_command("ix {each("review", "withdraw")} jan typo")
-      == refusal("no document or batch is named typo")
-    expect output("list") == "unreviewed jan/lease\nunreviewed jan/sub/loan\n"
-  })
-}
-
-test "a withdrawn document stays so, even if its batch is imported again" with scenarios {
-  with_index(() => {
-    run_all(["import jan jan", "withdraw jan/lease", "withdraw jan/lease", "import jan jan"])
-    expect run_command("ix {each("review", "report", "unread", "show")} jan/lease")
-      == refusal("\"jan/lease\" has been withdrawn")
-    expect output("list") == "withdrawn  jan/lease\nunreviewed jan/sub/loan\n"
-  })
-}
-
-test "whatever fails, all the named documents are marked or none" with scenarios {
-  command = each("review", "withdraw")
-  with_index(() => {
-    run_all(["import jan jan"])
-    check_all_or_nothing("ix {command} jan", reads: ["ix list"])
-  })
-}
-
-table Concurrent | arguments: Str {
-  add            | "ix import feb feb"
-  add_copy       | "ix import copy jan"
-  review         | "ix review jan"
-  withdraw       | "ix withdraw jan/lease"
-  show           | "ix show jan/lease"
-  report         | "ix report jan"
-  unread         | "ix unread jan"
-  compact        | "ix compact"
-}
-
-test "two commands at once act as if one ran after the other" (
-  first: Concurrent,
-  second: Concurrent,
-) with scenarios {
-  set_time_limit(120s)
-  with_index(() => {
-    run_all(["import jan jan", "withdraw jan/sub"])
-    check_concurrent(first.arguments, second.arguments, reads: ["ix list"])
-  })
 }
 
 test "an import shows only what differs from the reviewed match" with scenarios {
@@ -344,267 +168,6 @@ test "a damaged index gives an error or the right answer" (is_catalog: Bool, pos
     } else {
       expect ran.exit_code == 1 and ran.stdout == "" and ran.stderr.contains("is damaged")
     }
-  })
-}
-
-test "compacting erases withdrawn texts, and changes no answer" with scenarios {
-  with_index(() => {
-    run_all(["compact", "import jan jan", "import feb feb", "review jan", "withdraw jan/sub"])
-    remove_file("jan/sub/loan")
-    before = output("list") + output("report jan feb")
-    expect count_files_containing("b50 b51") == 1
-
-    run_all(["compact"])
-    expect count_files_containing("b50 b51") == 0
-    expect output("list") + output("report jan feb") == before
-    expect output("import copy feb").contains("reviewed match: jan/lease")
-  })
-}
-
-test "an index whose documents are all withdrawn can be compacted and used" with scenarios {
-  with_index(() => {
-    run_all(["import jan jan", "review jan", "withdraw jan", "compact"])
-    expect not output("import feb feb").contains("jan/")
-  })
-}
-
-test "compacting fails on a ruined text, even with nothing to merge or erase" with scenarios {
-  with_index(() => {
-    run_all(["import jan jan"])
-    write_file("ix/segment-1", "ruined\n")
-    ran = run_command("ix compact")
-    expect ran.exit_code == 1 and ran.stdout == ""
-    expect ran.stderr.contains("is damaged") and ran.stderr.contains("jan/lease")
-  })
-}
-
-// What follows the import of jan, and the segment that then holds what's left of it.
-table History   | commands: Str                       | segment: Str {
-  alone         | "review jan"                        | "ix/segment-1"
-  with_another  | "import feb feb"                    | "ix/segment-1"
-  merged        | "import feb feb,review jan,compact" | "ix/segment-3"
-  one_withdrawn | "withdraw jan/lease"                | "ix/segment-1"
-  all_erased    | "withdraw jan,compact"              | "ix/segment-2"
-}
-
-test "compacting a damaged index mends it, or if a text is lost, fails and changes nothing" (
-  history: History,
-  damage: Damage,
-) with scenarios {
-  set_time_limit(120s)
-  with_index(() => {
-    run_all(["import jan jan"])
-    run_all(history.commands.split(',').list())
-    names = output("list")
-      .lines()
-      .filter(line => not line.starts_with("withdrawn"))
-      .map(line => copy line["unreviewed ".size..])
-    texts = names.map(name => run_command("ix show {name}"))
-    reports = names.map(name => output("report {name}"))
-
-    damage.apply(history.segment)
-    if names.map(name => run_command("ix show {name}")) == texts {
-      expect run_command("ix compact") == CommandResult {}
-      expect names.map(name => run_command("ix show {name}")) == texts
-      expect names.map(name => output("report {name}")) == reports
-      run_all(["import again jan"])
-    } else {
-      damaged = files_in("ix")
-      expect run_command("ix compact").exit_code == 1
-      expect files_in("ix") == damaged
-    }
-  })
-}
-
-test "compacting doesn't rewrite a sound index that has nothing to merge or erase" with scenarios {
-  with_index(() => {
-    run_all(["import jan jan"])
-    before = files_in("ix")
-    run_all(["compact"])
-    expect files_in("ix") == before
-  })
-}
-
-test "whatever fails, damaged keys are rebuilt whole or not at all" with scenarios {
-  with_index(() => {
-    run_all(["import jan jan"])
-    write_file("ix/segment-1", prose("a", 10) + prose("b", 10))
-    check_all_or_nothing("ix compact", reads: ["ix show jan/lease", "ix report jan"])
-  })
-}
-
-test "wherever the disk fails a compact, the next rebuilds the keys and leaves one segment"
-    with scenarios {
-  with_index(() => {
-    reported = output("import jan jan")
-    write_file("ix/segment-1", prose("a", 10) + prose("b", 10))
-    passed = each(0..=25)
-    main_host().edit_disk(disk => { disk.failing_changes = [passed] })
-    ran = run_command("ix compact")
-    if passed == 25 { expect ran.exit_code == 0 }  // So no change was left out.
-
-    main_host().edit_disk(disk => { disk.failing_changes = [] })
-    run_all(["compact"])
-    expect output("report jan") == reported and segment_files().size == 1
-  })
-}
-
-test "whatever fails, compacting loses nothing" with scenarios {
-  with_index(() => {
-    run_all(["import jan jan", "import feb feb", "review jan", "withdraw jan/sub"])
-    check_all_or_nothing("ix compact", reads: ["ix list", "ix report jan feb"])
-  })
-}
-
-test "compacting under a catalog from before the last time fails, and deletes nothing"
-    with scenarios {
-  with_index(() => {
-    run_all(["import jan jan", "import feb feb"])
-    older = saved_catalog()
-    run_all(["compact"])
-    newer = saved_catalog()
-
-    write_file("ix/catalog", older)
-    expect run_command("ix compact").exit_code == 1
-    write_file("ix/catalog", newer)
-    expect output("show jan/lease") == prose("a", 10)
-  })
-}
-
-test "a killed import's segment stays until compact, even with nothing to merge" with scenarios {
-  with_index(() => {
-    run_all(["import jan jan"])
-    uncommitted = saved_catalog()
-    run_all(["import feb feb"])
-    write_file("ix/catalog", uncommitted)
-
-    (command, left) = each(("review jan", "segment-1"), ("import feb feb", "segment-4"))
-    run_all([command])
-    expect segment_files().has("segment-2")
-    run_all(["compact"])
-    expect segment_files().keys() == [left]
-  })
-}
-
-test "a change removes a file that a killed run didn't finish" with scenarios {
-  with_index(() => {
-    write_file("ix/.segment-1.0123456789abcdef.saving~", "some words")
-    run_all(["compact"])
-    expect files_in("ix").keys() == ["catalog"]
-  })
-}
-
-table Change | arguments: Str {
-  init       | "init"
-  add        | "import copy jan"
-  add_other  | "import more feb"
-  review     | "review jan"
-  undo       | "review --undo jan"
-  withdraw   | "withdraw jan/sub"
-  refused    | "review typo"
-  compact    | "compact"
-}
-
-// Before each change, one of the earlier catalogs may be put back.
-type Restores = List<(u8?, Change)> where it.size <= 6
-
-test "whichever catalog is in place, only a compact that succeeds destroys a segment" (
-  steps: Restores,
-) with scenarios {
-  set_time_limit(120s)
-  with_index(() => {
-    var catalogs: List<List<u8>> = [saved_catalog()]
-    for batch in ["jan", "feb"] {
-      run_all(["import {batch} {batch}"])
-      catalogs.push(saved_catalog())
-    }
-
-    for (restored, change) in steps {
-      if restored is some(pick) {
-        write_file("ix/catalog", catalogs[Int(pick) % catalogs.size])
-      }
-
-      before = segment_files()
-      ran = run_command("ix {change.arguments}")
-      after = segment_files()
-      catalogs.push(saved_catalog())
-
-      expect after.all((name, contents) => not before.has(name) or before[name] == contents)
-      if change == :compact and ran.exit_code == 0 {
-        saved = Catalog.decode(saved_catalog(), "catalog")
-        expect after.keys() == saved.segments.map(sealed => "segment-{sealed.number}")
-        for document in saved.documents {
-          if document.status() != :withdrawn { run_all(["show {document.name}"]) }
-        }
-      } else {
-        expect before.all((name, _) => after.has(name))
-      }
-    }
-  })
-}
-
-test "a backup that's moved into place during compact is left alone" with scenarios {
-  with_index(() => {
-    run_all(["import jan jan", "import feb feb"])
-    backup = files_in("ix")
-    for name, contents in backup { write_file("backup/{name}", contents) }
-
-    (_, switched) = sim.pause_at_file_operation(
-      10,
-      1m,
-      () => run_command("ix compact"),
-      _ => {
-        io.rename("ix", "ix.old")
-        io.rename("backup", "ix")
-      },
-    )
-
-    expect switched is not none and files_in("ix") == backup
-  })
-}
-
-// Runs a command on a copy of an index, and returns the outcome and the files that it leaves.
-fn run_on_copy(folder: Str, command: Str) -> (CommandResult, Map<Text, List<u8>>) {
-  for name, contents in files_in(folder) { write_file("{folder}.copy/{name}", contents) }
-  (run_command("{folder}.copy {command}"), files_in("{folder}.copy"))
-}
-
-test "whenever its link is switched, a command finishes in the index that it opened"
-    with scenarios {
-  set_time_limit(120s)
-  command = each(
-    "init",
-    "import copy jan",
-    "report feb",
-    "report feb --against jan/lease",
-    "unread feb",
-    "review feb",
-    "review --undo jan",
-    "withdraw jan",
-    "list",
-    "show jan/lease",
-    "compact",
-  )
-  operation = each(1..=150)
-  with_index(() => {
-    run_all(["import jan jan", "review jan", "import feb feb", "review feb/lease"])
-    install_old_index("other")
-    file_details.make_symlink("ix", "current")
-    file_details.make_symlink("other", "next")
-
-    (ours, our_files) = run_on_copy("ix", command)
-    (theirs, their_files) = run_on_copy("other", command)
-    in_ours = (ours, our_files, files_in("other"))
-    in_theirs = (theirs, files_in("ix"), their_files)  // If the switch comes before it opens one.
-    (ran, switched) = sim.pause_at_file_operation(
-      operation,
-      1m,
-      () => run_command("current {command}"),
-      _ => io.rename("next", "current"),
-    )
-
-    expect [in_ours, in_theirs].has((ran, files_in("ix"), files_in("other")))
-    if operation == 150 { expect switched is none }  // So no operation was left out.
   })
 }
 
@@ -862,13 +425,6 @@ test "whatever fails, an undo is whole or isn't made" with scenarios {
   with_index(() => {
     run_all(["import jan jan", "review jan", "import feb feb", "review feb"])
     check_all_or_nothing("ix review --undo jan", reads: ["ix list"])
-  })
-}
-
-test "an undo and a review at once act as if one ran after the other" with scenarios {
-  with_index(() => {
-    run_all(["import jan jan", "review jan", "import feb feb"])
-    check_concurrent("ix review --undo jan", "ix review jan feb", reads: ["ix list"])
   })
 }
 
@@ -1511,14 +1067,6 @@ test "a report against an old index's form works" with scenarios {
     install_old_index("ix")
     expect output("report feb/b --against jan/a")
       == "feb/b\n  against: jan/a (1.0000, 96 of 96 sequences, identical)\n"
-  })
-}
-
-test "a report and a change to its form at once act as if one ran after the other" with scenarios {
-  change = each("withdraw jan/lease", "review --undo jan/lease", "compact")
-  with_index(() => {
-    run_all(["import jan jan", "import feb feb", "review jan"])
-    check_concurrent("ix report feb --against jan/lease", "ix {change}", reads: ["ix list"])
   })
 }
 
