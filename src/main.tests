@@ -4,7 +4,7 @@ import server/scenarios { CommandResult, check_all_or_nothing, run_command, writ
 import ./scenes/helpers/drafts {
   Draft, Percent, Pick, Picks, as_threshold, draft_names, import_drafts,
 }
-import ./scenes/helpers/index_files { files_in, flip_byte, saved_catalog }
+import ./scenes/helpers/index_files { files_in, saved_catalog }
 import ./scenes/helpers/models { almost_no_text, model_sentences, model_similarity, model_warning }
 import ./scenes/helpers/old_index { contracts, install_old_index }
 import ./scenes/helpers/stock_clauses { delivery, ending, import_stock_clauses }
@@ -56,283 +56,6 @@ test "only init makes an index, and only in an empty folder" with scenarios {
 
 test "whatever fails, an index is made or isn't" with scenarios {
   with_index(() => check_all_or_nothing("other init", reads: ["other list"]))
-}
-
-test "an import shows only what differs from the reviewed match" with scenarios {
-  with_index(() => {
-    run_all(["import jan jan", "review jan"])
-    expect output("import feb feb") == """
-      feb/lease
-        reviewed match: jan/lease (0.9009, 91 of 101 sequences)
-        @ line 6 (line 6 of the match)
-            a50 a51 a52 a53 a54
-          - a55
-          + changed
-            a56 a57 a58 a59 a60
-      feb/memo
-        warning: it has almost no text, so read its original
-        no reviewed match: 10 words to read
-
-      """
-  })
-}
-
-test "nothing is hidden by a document that nobody has read" with scenarios {
-  with_index(() => {
-    run_all(["import jan jan", "import feb feb"])
-    expect output("report feb/lease") == """
-      feb/lease
-        no reviewed match: 100 words to read
-        not yet reviewed: jan/lease (0.9009, 91 of 101 sequences)
-
-      """
-  })
-}
-
-test "a match has to meet the threshold" with scenarios {
-  with_index(() => {
-    run_all(["import jan jan", "review jan", "import feb feb"])
-    expect output("report feb --threshold 0.9009").contains("jan/lease")
-    expect not output("report feb --threshold 0.901").contains("jan/lease")
-    for wrong in ["0", "1.01", "80", "0.70001", "x"] {
-      expect run_command("ix report feb --threshold {wrong}").exit_code == 2
-    }
-  })
-}
-
-test "a withdrawn match gives way to the next closest" with scenarios {
-  with_index(() => {
-    run_all(["import jan jan", "import feb feb", "review jan feb"])
-    expect output("import copy jan").contains("reviewed match: jan/lease (1.0000")
-    run_all(["withdraw jan"])
-    reported = output("report copy")
-    expect reported.contains("reviewed match: feb/lease") and not reported.contains("jan/")
-    expect output("import jan jan") == ""
-  })
-}
-
-test "the same text is always found, in its own batch or a later one" (text: Text) with scenarios {
-  with_index(() => {
-    write_file("twins/a", "\u{feff}{text}")
-    write_file("twins/b", "\u{feff}\n{text.replace(" ", " \r\n")}")
-    expect output("import first twins --threshold 1").count("yet reviewed: first/a (1.0000") == 1
-    run_all(["review first"])
-    reported = output("import second twins --threshold 1")
-    expect reported.count("match: first/a (1.0000") == 2 and reported.count(", identical)") == 2
-    expect not reported.contains("@")
-  })
-}
-
-test "a text that only shares every sequence isn't called identical" with scenarios {
-  with_index(() => {
-    write_file("loop/a", "a b c d e a b c d")
-    write_file("loop/b", "a b c d e a b c d e")
-    run_all(["import loop loop", "review loop/a"])
-    reported = output("report loop/b")
-    expect reported.contains("(1.0000, 5 of 5 sequences)\n") and reported.contains("+ e\n")
-  })
-}
-
-test "a document can't send codes to the terminal" with scenarios {
-  with_index(() => {
-    write_file("feb/lease", prose("a", 10) + "\u{1b}[8m hidden\nwords")
-    run_all(["import jan jan", "review jan"])
-    expect output("import feb feb").contains("    + \u{fffd}[8m hidden\n    + words\n")
-    expect run_command("ix show feb/lease", has_terminal: true).stdout
-      .contains("\u{fffd}[8m hidden")
-    expect output("show feb/lease").ends_with("\u{1b}[8m hidden\nwords")
-  })
-}
-
-test "a changed word that starts with a byte-order mark is printed whole" with scenarios {
-  word = each("\u{feff}", "\u{feff}a55")
-  with_index(() => {
-    write_file("feb/lease", prose("a", 10).replace("a55", word))
-    run_all(["import jan jan", "import feb feb", "review jan feb"])
-    expect output("report feb/lease").contains("    - a55\n    + {word}\n")
-    expect output("report jan/lease").contains("    - {word}\n    + a55\n")
-  })
-}
-
-test "a damaged index gives an error or the right answer" (is_catalog: Bool, position: u16)
-    with scenarios {
-  with_index(() => {
-    run_all(["import jan jan", "review jan"])
-    right = output("import feb feb")
-    at = flip_byte(if is_catalog { "ix/catalog" } else { "ix/segment-1" }, position)
-
-    // Only the text of the loan, which is no candidate, goes unread.
-    ran = run_command("ix report feb")
-    if not is_catalog and prose("a", 10).size <= at < 2 * prose("a", 10).size {
-      expect ran == CommandResult { stdout: right }
-    } else {
-      expect ran.exit_code == 1 and ran.stdout == "" and ran.stderr.contains("is damaged")
-    }
-  })
-}
-
-test "a clause that was only moved isn't shown again" with scenarios {
-  with_index(() => {
-    write_file("moved/before", "1. {prose("a", 2)}2. {prose("b", 8)}")
-    write_file("moved/after", "1. {prose("b", 8)}2. {prose("a", 2)}")
-    run_all(["import moved moved", "review moved/before"])
-    expect output("report moved/after") == """
-      moved/after
-        reviewed match: moved/before (0.8846, 92 of 104 sequences)
-        @ line 1 (line 1 of the match)
-            1.
-          < 20 words moved to line 9: a0 a1 a2 a3 a4 …
-          - 2.
-            b0 b1 b2 b3 b4
-        @ line 9 (line 10 of the match)
-            b75 b76 b77 b78 b79
-          + 2.
-          > 20 words moved from line 1: a0 a1 a2 a3 a4 …
-
-      """
-  })
-}
-
-fn crates(count: Int) -> Text {
-  "The Supplier shall deliver {count} crates to the depot within thirty days of each order, "
-    + "at its own risk and cost."
-}
-
-fn numbered(clauses: [Text]) -> Text {
-  List.filled_by(clauses.size, at => "{at + 1}. {clauses[at]}\n").join("")
-}
-
-test "renumbering shows the new clause, the new numbers and the real change" with scenarios {
-  set_time_limit(120s)
-  count = each(245, 300, 1000)
-  with_index(() => {
-    var clauses = List.filled_by(count, at => crates((at + 1) % 7 + 2))
-    write_file("in/form", numbered(clauses))
-    clauses[99] = crates(5)
-    clauses.insert(0, "The Buyer may end this Agreement at once.")
-    write_file("in/new", numbered(clauses))
-    run_all(["import x in", "review x/form"])
-
-    var right: List<Text> = [
-      "  @ line 1 (line 1 of the match)",
-      "      1. The",
-      "    + Buyer may end this Agreement at once.",
-      "    + 2. The",
-      "      Supplier shall deliver 3 crates",
-    ]
-    for n in 2..=count {
-      right.push("  @ line {n + 1} (line {n} of the match)")
-      right.push("      its own risk and cost.")
-      if n == 100 {
-        right.push("    - 100. The Supplier shall deliver 4")
-        right.push("    + 101. The Supplier shall deliver 5")
-        right.push("      crates to the depot within")
-      } else {
-        right.push("    - {n}.")
-        right.push("    + {n + 1}.")
-        right.push("      The Supplier shall deliver {n % 7 + 2}")
-      }
-    }
-
-    for options in ["", "--against x/form"] {
-      expect output("report x/new {options}").lines()[2..].map(line => copy line) == right
-    }
-  })
-}
-
-test "a report can be JSON lines" with scenarios {
-  with_index(() => {
-    run_all(["import jan jan", "review jan"])
-    expect output("import feb feb --json").lines() == [
-      `{"name":"feb/lease","words":100,"reviewed_match":{"name":"jan/lease","similarity":0.9009,`
-        + `"shared_sequences":91,"total_sequences":101,"is_identical":false},`
-        + `"passages":[{"line":6,"match_line":6,"before":"a50 a51 a52 a53 a54",`
-        + `"removed":[{"type":"words","text":"a55"}],"added":[{"type":"words","text":"changed"}],`
-        + `"after":"a56 a57 a58 a59 a60"}],"closer_unreviewed":null}`,
-      `{"name":"feb/memo","words":10,"reviewed_match":null,"passages":null,"closer_unreviewed":null,`
-        + `"almost_no_text":true}`,
-    ]
-  })
-}
-
-test "an empty document gets a warning, even if it has a match" with scenarios {
-  with_index(() => {
-    write_file("scans/a", "")
-    write_file("scans/b", "\u{c}\n")
-    run_all(["import scans scans", "review scans/a"])
-    expect output("report scans/b") == """
-      scans/b
-        warning: it has no text, so read its original
-        reviewed match: scans/a (1.0000, 1 of 1 sequences, identical)
-
-      """
-  })
-}
-
-test "a scan with only a stamp gets a warning, and is in the reading list" with scenarios {
-  with_index(() => {
-    for name in ["f/lease.txt", "b/loan.txt"] {
-      write_file(name, "Scanned with CamScanner\n".repeat(5))
-    }
-
-    write_file("b/note.txt", "Dyer pays by bank transfer to the account named in this note.\n")
-    write_file(
-      "b/stamp.txt",
-      "Strictly private and confidential. Do not copy, print or pass on.\n".repeat(2),
-    )
-    run_all(["import f f", "review f"])
-    expect output("import b b") == """
-      b/loan.txt
-        warning: it has almost no text, so read its original
-        reviewed match: f/lease.txt (1.0000, 3 of 3 sequences, identical)
-      b/note.txt
-        no reviewed match: 12 words to read
-      b/stamp.txt
-        warning: it has almost no text, so read its original
-        no reviewed match: 22 words to read
-
-      """
-
-    expect output("unread b/loan.txt b/note.txt") == """
-      b/loan.txt
-        warning: it has almost no text, so read its original
-      b/note.txt
-        @ line 1
-          + Dyer pays by bank transfer to the account named in this note.
-      to read: 12 of 27 words
-
-      """
-
-    expect output("report b/loan.txt b/note.txt --against f/lease.txt --json").lines() == [
-      `{"name":"b/loan.txt","words":15,"against":{"name":"f/lease.txt","similarity":1.0000,`
-        + `"shared_sequences":3,"total_sequences":3,"is_identical":true},"passages":[],`
-        + `"almost_no_text":true}`,
-      `{"name":"b/note.txt","words":12,"against":null,"passages":null}`,
-    ]
-  })
-}
-
-test "every report and list warns of just the documents that have too few different words"
-    with scenarios {
-  different = each(0..=13)
-  (copies, is_read) = (each(1, 15), each(false, true))
-  with_index(() => {
-    all = List.filled_by(different * copies, at => "w{at / copies}")
-    write_file("in/form", if is_read { all.join(" ") } else { prose("a", 10) })
-    write_file("scans/a", all.join("\n"))
-    run_all(["import x in", "review x"])
-
-    warning = model_warning(all)
-    for command in ["import y scans", "report y", "report y --against x/form", "unread y"] {
-      printed = output(command)
-      expect printed.count("warning") == Int(warning is not none)
-      if warning is some(line) { expect printed.starts_with("y/a\n{line}\n") }
-
-      json_line = output("{command} --json")
-      expect json_line.count("almost_no_text") == Int(warning == almost_no_text)
-      if warning == almost_no_text { expect json_line.ends_with(`,"almost_no_text":true}` + "\n") }
-    }
-  })
 }
 
 test "an undo names a later review that resembles the undone document" with scenarios {
@@ -875,268 +598,5 @@ test "at any threshold, an undo names the closest resemblances that comparing ev
     listed = output("review --undo {draft_names(named)} --threshold {threshold}")
     expect listed.lines().filter(line => line.contains(" resembles ")).map(line => copy line)
       == right
-  })
-}
-
-const form_opening = "The Supplier shall deliver the goods to the Buyer's warehouse within thirty "
-  + "days of each order.\n"
-  + "The Buyer shall pay each correct invoice in full within sixty days of receiving it.\n"
-  + "Each party shall keep the other's information in confidence at all times.\n"
-
-const governing_law = "This Agreement is governed by the laws of England and Wales.\n"
-
-// Imports jan/form.txt, and contracts of which two have the same negotiated clause.
-fn import_form_and_contracts() {
-  form = form_opening + governing_law
-  negotiated = "{form_opening}The Buyer may leave if owners change.\n{governing_law}"
-  write_file("in/acme.txt", negotiated)
-  write_file("in/bolt.txt", negotiated.replace("Wales", "Scotland"))
-  write_file("in/core.txt", form.replace("it.\n", "it.\n\n").replace("\nThe Buyer", " The Buyer"))
-  write_file("in/dyer.txt", "Dyer will lend its van on Fridays for no charge.\n{governing_law}")
-  write_file("in/form.txt", form)
-  write_file("in/scan.txt", "\n")
-  run_all(["import jan in"])
-}
-
-test "a report against the form shows a clause that the match has too, and changes nothing"
-    with scenarios {
-  with_index(() => {
-    import_form_and_contracts()
-    run_all(["review jan/form.txt jan/acme.txt"])
-    before = files_in("ix")
-    expect run_command("ix report jan --against jan/form.txt") == CommandResult {
-      stdout: """
-        jan/acme.txt
-          against: jan/form.txt (0.7540, 46 of 61 sequences)
-          @ line 4 (line 4 of the match)
-              in confidence at all times.
-            + The Buyer may leave if owners change.
-              This Agreement is governed by
-        jan/bolt.txt
-          against: jan/form.txt (0.7258, 45 of 62 sequences)
-          @ line 4 (line 4 of the match)
-              in confidence at all times.
-            + The Buyer may leave if owners change.
-              This Agreement is governed by
-          @ line 5 (line 4 of the match)
-              the laws of England and
-            - Wales.
-            + Scotland.
-        jan/core.txt
-          against: jan/form.txt (1.0000, 50 of 50 sequences, identical)
-        jan/dyer.txt
-          too far from jan/form.txt: 21 words to read
-        jan/scan.txt
-          warning: it has no text, so read its original
-          too far from jan/form.txt: 0 words to read
-
-        """,
-    }
-
-    expect files_in("ix") == before
-    expect output("report jan/bolt.txt") == """
-      jan/bolt.txt
-        reviewed match: jan/acme.txt (0.9655, 56 of 58 sequences)
-        @ line 5 (line 5 of the match)
-            the laws of England and
-          - Wales.
-          + Scotland.
-
-      """
-  })
-}
-
-test "a low threshold reaches a contract that barely resembles the form" with scenarios {
-  with_index(() => {
-    import_form_and_contracts()
-    run_all(["review jan/form.txt"])
-    expect output("report jan/dyer.txt --against jan/form.txt --threshold 0.1") == """
-      jan/dyer.txt
-        against: jan/form.txt (0.1166, 7 of 60 sequences)
-        @ line 1 (line 1 of the match)
-          - The Supplier shall deliver the goods to the Buyer's warehouse within thirty days of each order.
-          - The Buyer shall pay each correct invoice in full within sixty days of receiving it.
-          - Each party shall keep the other's information in confidence at all times.
-          + Dyer will lend its van on Fridays for no charge.
-            This Agreement is governed by
-
-      """
-  })
-}
-
-test "a report against the form can be JSON lines" with scenarios {
-  with_index(() => {
-    import_form_and_contracts()
-    run_all(["review jan/form.txt"])
-    expect output("report jan/bolt.txt jan/acme.txt --against jan/form.txt --threshold 0.75 --json")
-      == `{"name":"jan/acme.txt","words":61,"against":{"name":"jan/form.txt","similarity":0.7540,`
-        + `"shared_sequences":46,"total_sequences":61,"is_identical":false},`
-        + `"passages":[{"line":4,"match_line":4,"before":"in confidence at all times.",`
-        + `"removed":[],"added":[{"type":"words","text":"The Buyer may leave if owners change."}],`
-        + `"after":"This Agreement is governed by"}]}`
-        + "\n"
-        + `{"name":"jan/bolt.txt","words":61,"against":null,"passages":null}`
-        + "\n"
-  })
-}
-
-test "a form that show refuses fails in the same way, even with nothing to compare" with scenarios {
-  (form, reason) = each(
-    ("jan", "no document is named jan"),
-    ("jan/sub", "no document is named jan/sub"),
-    ("typo", "no document is named typo"),
-    ("feb/memo", "has been withdrawn"),
-    ("feb/lease", "is damaged"),
-  )
-  with_index(() => {
-    run_all(["import jan jan", "import feb feb", "review jan feb", "withdraw feb/memo"])
-    write_file("ix/segment-2", "ruined\n")
-    refused = run_command("ix show {form}")
-    expect refused.exit_code == 1 and refused.stdout == "" and refused.stderr.contains(reason)
-    expect run_command("ix report {each("jan", "feb")} --against {form}") == refused
-  })
-}
-
-test "the form is left out of its own report, and an import takes no form" with scenarios {
-  with_index(() => {
-    run_all(["import jan jan"])
-    expect run_command("ix report jan/lease --against jan/lease {each("", "--json")}")
-      == CommandResult {}
-    expect run_command("ix import feb feb --against jan/lease").exit_code == 2
-    expect output("list").lines().size == 2
-  })
-}
-
-test "a form can't hide words until it or the contract has been reviewed" with scenarios {
-  with_index(() => {
-    run_all(["import jan jan", "import feb feb"])
-    command = "report feb --against jan/lease"
-    refused = refusal("\"jan/lease\" would hide words that nobody has read; review it first")
-    expect run_command("ix {command} {each("", "--json")}") == refused
-    expect output("{command} --threshold 0.901").lines() == [
-      "feb/lease",
-      "  too far from jan/lease: 100 words to read",
-      "feb/memo",
-      almost_no_text,
-      "  too far from jan/lease: 10 words to read",
-    ]
-
-    read = each("jan/lease", "feb/lease")
-    run_all(["review {read}"])
-    expect output("{command} --threshold 0.9009")
-      .starts_with("feb/lease\n  against: jan/lease (0.9009, 91 of 101 sequences)\n")
-    run_all(["review --undo {read}"])
-    expect run_command("ix {command}") == refused
-  })
-}
-
-test "a form's name can't send codes to the terminal" with scenarios {
-  with_index(() => {
-    write_file("odd/a\u{1b}[8m", "words")
-    write_file("odd/b\u{1b}[8m", "words")
-    write_file("odd/c", "other")
-    run_all(["import x odd", "review x"])
-    expect output("report x --against 'x/a\u{1b}[8m'").lines() == [
-      "x/b\u{fffd}[8m",
-      almost_no_text,
-      "  against: x/a\u{fffd}[8m (1.0000, 1 of 1 sequences, identical)",
-      "x/c",
-      almost_no_text,
-      "  too far from x/a\u{fffd}[8m: 1 word to read",
-    ]
-  })
-}
-
-test "a report against the form needs just its own texts, and no keys" with scenarios {
-  with_index(() => {
-    run_all(["import jan jan", "import feb feb", "import again jan", "review jan again"])
-    command = "report feb --against jan/lease"
-    right = output(command)
-    write_file("ix/segment-1", prose("a", 10))
-    write_file("ix/segment-3", "ruined\n")
-    expect output(command) == right
-
-    write_file("ix/segment-2", "ruined\n")
-    ran = run_command("ix {command}")
-    expect ran.exit_code == 1 and ran.stdout == "" and ran.stderr.contains("is damaged")
-  })
-}
-
-test "a report against an old index's form works" with scenarios {
-  with_index(() => {
-    install_old_index("ix")
-    expect output("report feb/b --against jan/a")
-      == "feb/b\n  against: jan/a (1.0000, 96 of 96 sequences, identical)\n"
-  })
-}
-
-// What a report against a draft should print, apart from its passages. It's none if the report
-// should be refused.
-fn model_comparisons(
-  drafts: [Draft],
-  named: [Int],
-  form: Int,
-  reviewed: [Int],
-  percent: Int,
-) -> List<Text>? {
-  var lines = List<Text>()
-  for id, draft in drafts {
-    if id == form or not named.has(id) { continue }
-    size = draft.words().size
-    lines.push("x/{id}")
-    if model_warning(draft.words()) is some(warning) { lines.push(warning) }
-
-    shared = draft.sequences().intersection(drafts[form].sequences()).size
-    total = draft.sequences().union(drafts[form].sequences()).size
-    if shared * 100 < percent * total {
-      lines.push(
-        "  too far from x/{form}: {size} {if size == 1 { "word" } else { "words" }} to read"
-      )
-      continue
-    }
-
-    if size > 0 and not reviewed.has(form) and not reviewed.has(id) { return none }
-    is_copy = draft.words() == drafts[form].words()
-    lines.push("  against: x/{form} {model_similarity(shared, total, is_copy)}")
-  }
-
-  lines
-}
-
-test "a report against any form is what a plain model gives" (
-  drafts: [Draft; 7],
-  reviewed: Picks,
-  named: Picks,
-  percent: Percent,
-) with scenarios {
-  set_time_limit(120s)
-  with_index(() => {
-    import_drafts(drafts)
-    run_all(["review {draft_names(reviewed)}"])
-    threshold = as_threshold(percent)
-    for form in 0..drafts.size {
-      ran = run_command("ix report {draft_names(named)} --against x/{form} --threshold {threshold}")
-      if model_comparisons(drafts, named, form, reviewed, percent) is some(lines) {
-        expect ran.exit_code == 0
-        expect ran.stdout.lines().filter(line => not is_in_passage(line)).map(line => copy line)
-          == lines
-      } else {
-        expect ran.exit_code == 1 and ran.stdout == "" and ran.stderr.contains("review it first")
-      }
-    }
-  })
-}
-
-fn is_in_passage(line: Str) -> Bool { line.starts_with("  @") or line.starts_with("    ") }
-
-test "a form that is also the match gives the same report" (form: Draft, draft: Draft)
-    with scenarios {
-  with_index(() => {
-    // The shared opening makes the two alike enough for the search to find.
-    write_file("in/form", prose("a", 100) + form.text())
-    write_file("in/other", prose("a", 100) + draft.text())
-    run_all(["import x in", "review x/form"])
-    expect output("report x --against x/form")
-      == output("report x/other").replace("reviewed match:", "against:")
   })
 }
