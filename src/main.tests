@@ -50,3 +50,52 @@ test "only init makes an index, and only in an empty folder" with scenarios {
 test "whatever fails, an index is made or isn't" with scenarios {
   with_index(() => check_all_or_nothing("other init", reads: ["other list"]))
 }
+
+const secrecy = "Each party shall keep the other's information in confidence at all times.\n"
+const governing_law = "This Agreement is governed by the laws of England and Wales.\n"
+const terms = """
+  The Supplier shall deliver the goods to the Buyer's warehouse within thirty days of each order.
+  The Buyer shall pay each correct invoice in full within sixty days of receiving it.
+  Late payments bear interest at four percent a year until they are made.
+  Either party may end this Agreement at once if the other changes owners.
+
+  """
+
+test "a batch is imported, reviewed, partly withdrawn, compacted and reported on" with scenarios {
+  with_index(() => {
+    write_file("in/a.txt", secrecy + terms + governing_law)
+    for name in ["b", "c"] { write_file("in/{name}.txt", terms + secrecy + governing_law) }
+    expect output("import jan in --json").lines() == [
+      `{"name":"jan/a.txt","words":80,"reviewed_match":null,"passages":null,`
+        + `"closer_unreviewed":null}`,
+      `{"name":"jan/b.txt","words":80,"reviewed_match":null,"passages":null,`
+        + `"closer_unreviewed":{"name":"jan/a.txt","similarity":0.8095,`
+        + `"shared_sequences":68,"total_sequences":84,"is_identical":false}}`,
+      `{"name":"jan/c.txt","words":80,"reviewed_match":null,"passages":null,`
+        + `"closer_unreviewed":{"name":"jan/b.txt","similarity":1.0000,`
+        + `"shared_sequences":76,"total_sequences":76,"is_identical":true}}`,
+    ]
+
+    expect run_command("ix report jan/c.txt --against jan/a.txt")
+      == refusal("\"jan/a.txt\" would hide words that nobody has read; review it first")
+
+    for command in ["review jan/a.txt jan/b.txt", "withdraw jan/b.txt", "compact"] {
+      expect output(command) == ""
+    }
+
+    expect output("report jan/c.txt") == """
+      jan/c.txt
+        reviewed match: jan/a.txt (0.8095, 68 of 84 sequences)
+        @ line 1 (line 1 of the match)
+          < 12 words moved to line 5: Each party shall keep the …
+            The Supplier shall deliver the
+        @ line 5 (line 6 of the match)
+            if the other changes owners.
+          > 12 words moved from line 1: Each party shall keep the …
+            This Agreement is governed by
+
+      """
+
+    expect output("list") == "reviewed   jan/a.txt\nwithdrawn  jan/b.txt\nunreviewed jan/c.txt\n"
+  })
+}

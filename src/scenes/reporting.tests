@@ -173,6 +173,16 @@ test "a document can't send codes to the terminal" with scenarios {
   })
 }
 
+test "a direction mark is replaced, except in JSON, and a zero-width space isn't" with scenarios {
+  with_index(() => {
+    word = "\u{200f}100\u{200b}"
+    write_file("feb/lease", prose("a", 10).replace("a55", word))
+    run_all(["import jan jan", "review jan"])
+    expect output("import feb feb").contains("    + \u{fffd}100\u{200b}\n")
+    expect output("report feb --json").contains(word)
+  })
+}
+
 test "a changed word that starts with a byte-order mark is printed whole" with scenarios {
   word = each("\u{feff}", "\u{feff}a55")
   with_index(() => {
