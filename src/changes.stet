@@ -1,6 +1,7 @@
 // Finds where the words of two documents differ.
 import ./moves
 import ./pairing { Pair }
+import ./words { Span }
 
 // Fewer shared words than this between two changes don't part them. Otherwise a rewritten clause
 // would be cut up at each "the" and "of".
@@ -8,11 +9,6 @@ const min_gap_words = 5
 
 // A changed word gives a reviewer as much to do as this many changed clause numbers.
 const word_effort = 8
-
-// The words from `first` up to `end`.
-pub data Span { first: Size, end: Size } where first <= end
-
-pub spec fn Span.has(self, first: Int, end: Int) -> Bool { @first <= first and end <= @end }
 
 // The words `removed` from the match stood where the words `added` to the document stand.
 pub data Change { removed: Span, added: Span }

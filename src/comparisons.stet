@@ -3,11 +3,10 @@ import cores
 import error
 import json { Json }
 import ./catalog { Document, Id }
-import ./families { index_holds }
 import ./findings { Resemblance }
 import ./passages { Passage }
 import ./similarity { Similarity, Threshold }
-import ./store { Store }
+import ./store { Store, index_holds }
 import ./words { Words }
 
 // `against` and `passages` are none if the document is too far from the form.

@@ -1,10 +1,9 @@
 // Finds the reviews that may have leaned on a sentence of an undone document.
 import cores
 import ./catalog { Document, Id }
-import ./families { index_holds }
 import ./holders { Holders, has_sentence }
 import ./sentences
-import ./store { Store }
+import ./store { Store, index_holds }
 
 // For each sentence, the lowest review number of the undone documents that have it.
 type Marks = Map<Text, Size>

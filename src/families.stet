@@ -2,7 +2,7 @@
 import parallel
 import ./catalog { Id }
 import ./profiles { Dictionary, Profile }
-import ./store { Store }
+import ./store { Store, index_holds }
 import ./words { Words }
 
 // Only this many of a family's texts are in memory at once.
@@ -15,11 +15,6 @@ pub data Target { id: Id, buckets: List<Size> }
 // Documents that are connected by their buckets. No candidate is outside its target's family, so
 // each family has a dictionary of its own, which is dropped once it has been compared.
 pub data Family { members: List<Id> = [], targets: List<Target> = [] }
-
-// Every read of a document so far has given its text in this list.
-pub spec fn index_holds(texts: [Text]) -> Bool {
-  every Store.text(_, id) returned text { texts.get(id) == text }
-}
 
 pub spec fn are_copies(texts: [Text], a: Id, b: Id) -> Bool {
   a < texts.size and b < texts.size and words.are_same(texts[a], texts[b])

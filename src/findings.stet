@@ -4,12 +4,11 @@ import json { Json }
 import ./catalog { Catalog, Document, Id, Status }
 import ./choice { Candidate, Choice }
 import ./doubts
-import ./families { index_holds }
 import ./leaning
 import ./passages { Passage }
 import ./search
 import ./similarity { Fraction, Similarity, Threshold }
-import ./store { Store }
+import ./store { Store, index_holds }
 import ./words { Words }
 
 pub data Resemblance {

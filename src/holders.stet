@@ -2,9 +2,8 @@
 // hash, so that nobody can write one that passes for another.
 import cores
 import ./catalog { Document, Id }
-import ./families { index_holds }
 import ./sentences
-import ./store { Store }
+import ./store { Store, index_holds }
 
 // Only this many texts are in memory at once.
 const texts_at_once = 128

@@ -3,10 +3,9 @@
 import cores
 import ./catalog { Catalog, Id }
 import ./choice { Candidate }
-import ./families { index_holds }
 import ./overlaps { Group, Member }
 import ./similarity { Threshold }
-import ./store { Store }
+import ./store { Store, index_holds }
 import ./words { Words }
 
 // Only this many undone documents are in memory at once, or fewer if they'd have more bytes than

@@ -1,3 +1,5 @@
+import ./words { Span }
+
 // Each letter stands for a clause of its own: a capital for 40 words, and any other for 6.
 fn clauses(letters: Str) -> Text {
   letters.chars
@@ -44,7 +46,7 @@ fn spell(letters: [Letter]) -> Text {
 }
 
 // Each run of twelve words in the spans that has no word in `taken`.
-fn runs_left(words: [Str], spans: [changes.Span], taken: [changes.Span]) -> Set<Text> {
+fn runs_left(words: [Str], spans: [Span], taken: [Span]) -> Set<Text> {
   var runs = Set<Text>()
   for span in spans {
     for first in span.first..span.end {
@@ -69,8 +71,8 @@ test "no twelve words are left to be printed both as removed and as added" (
   differences = changes.between(theirs, ours)
   found = find(theirs, ours, differences)
 
-  sources = found.map(move => changes.Span { first: move.from, end: move.from + move.length })
-  targets = found.map(move => changes.Span { first: move.to, end: move.to + move.length })
+  sources = found.map(move => Span { first: move.from, end: move.from + move.length })
+  targets = found.map(move => Span { first: move.to, end: move.to + move.length })
   removed = runs_left(theirs, differences.map(change => change.removed), sources)
   added = runs_left(ours, differences.map(change => change.added), targets)
   expect removed.intersection(added).keys() == []

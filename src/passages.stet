@@ -2,9 +2,9 @@
 part proofs/passages
 
 import json { Json }
-import ./changes { Change, Span }
+import ./changes { Change }
 import ./moves { Move }
-import ./words { Words }
+import ./words { Span, Words }
 
 const context_words = 5
 

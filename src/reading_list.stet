@@ -2,12 +2,10 @@
 import cores
 import json { Json }
 import ./catalog { Catalog, Document, Id }
-import ./changes { Span }
-import ./families { index_holds }
 import ./holders { Holders, has_sentence }
 import ./sentences
-import ./store { Store }
-import ./words { Words }
+import ./store { Store, index_holds }
+import ./words { Span, Words }
 
 // What there is to read in one document.
 pub data Entry { name: Text, words: Size, passages: List<Passage>, almost_no_text: Bool = false }

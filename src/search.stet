@@ -9,7 +9,7 @@ import ./choice { Candidate, Choice }
 import ./families { Family, Target }
 import ./profiles { Profile }
 import ./similarity { Threshold }
-import ./store { Store }
+import ./store { Store, index_holds }
 
 data Plan {
   buckets: List<List<Id>>,
@@ -133,7 +133,7 @@ fn Plan.search_family(
     every at, target in family.targets {
       every id, document in index.catalog.documents {
         if succeeds
-            and families.index_holds(texts)
+            and index_holds(texts)
             and @is_in_own_buckets(target)
             and @has_candidates(family, target)
             and id < target.id

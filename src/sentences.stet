@@ -1,6 +1,5 @@
 // Cuts a document into sentences.
-import ./changes { Span }
-import ./words { Words }
+import ./words { Span, Words }
 
 // A heading or a bare "None." means little by itself, so it stays with its neighbours.
 const least_words = 12

@@ -111,6 +111,11 @@ pub fn Store.text(self, id: Id) -> Text {
   }
 }
 
+// Every read of a document so far has given its text in this list.
+pub spec fn index_holds(texts: [Text]) -> Bool {
+  every Store.text(_, id) returned text { texts.get(id) == text }
+}
+
 pub fn Store.keys(self, id: Id) -> List<Int> { minhash.text_keys(@text(id)) }
 
 // Returns the documents that have each of the sorted `keys`, apart from those that are withdrawn.

@@ -8,6 +8,11 @@ pub const sequence_words = 5
 // A text with fewer different words than this may be just a scanner's stamp.
 const least_different_words = 12
 
+// The words from `first` up to `end`.
+pub data Span { first: Size, end: Size } where first <= end
+
+pub spec fn Span.has(self, first: Int, end: Int) -> Bool { @first <= first and end <= @end }
+
 // A document's words. Only white space is ignored, so case and punctuation count.
 pub type Words {
   joined: Text,  // The words, with one space between each two, so that any run is a slice.
