@@ -9,37 +9,37 @@ import ./words { Words }
 const common_one_in = 4
 
 // The members that have a sequence, as their positions or as a flag for each member.
-type Holders = few(List<u32>) | many(List<Bool>)
+type Membership = few(List<u32>) | many(List<Bool>)
 
-spec fn Holders.times(self, at: Int) -> Int {
+spec fn Membership.times(self, at: Int) -> Int {
   match self {
     :few(positions) => positions.count(position => position == at)
     :many(flags) => Int(flags.get(at) == true)
   }
 }
 
-spec fn times_listed(holders: Map<Str, Holders>, sequence: Str, at: Int) -> Int {
-  if holders.get(sequence) is some(found) { found.times(at) } else { 0 }
+spec fn times_listed(memberships: Map<Str, Membership>, sequence: Str, at: Int) -> Int {
+  if memberships.get(sequence) is some(found) { found.times(at) } else { 0 }
 }
 
 pub data Member { id: Id, words: Words }
 
-spec fn lists_all(holders: Map<Str, Holders>, members: [Member]) -> Bool {
+spec fn lists_all(memberships: Map<Str, Membership>, members: [Member]) -> Bool {
   every at, member in members {
     member.words.sequences() returns _ and every sequence: Text {
-      times_listed(holders, sequence, at) == Int(member.words.sequences().has(sequence))
+      times_listed(memberships, sequence, at) == Int(member.words.sequences().has(sequence))
     }
   }
 }
 
 pub type Group {
   pub readonly members: [Member],
-  holders: Map<Str, Holders>,
+  memberships: Map<Str, Membership>,
   sizes: List<Size>,              // How many different sequences each member has.
   wordings: Set<Str>,             // The members' different texts.
   wording_positions: List<Int?>,  // Which of those each member has.
 }
-  claim lists_all(@holders, @members)
+  claim lists_all(@memberships, @members)
   claim every at, member in @members {
     member.words.sequences() returns _ and @sizes.get(at) == Set.of(member.words.sequences()).size
   }
@@ -54,40 +54,45 @@ pub fn Group.of(members: [Member]) -> Group {
   wordings = Set.of(members.map(member => member.words.whole()))
   Group {
     members,
-    holders: find_holders(members),
+    memberships: find_memberships(members),
     sizes: members.map(member => Size(Set.of(member.words.sequences()).size)),
     wordings,
     wording_positions: members.map(member => wordings.position(member.words.whole())),
   }
 }
 
-fn find_holders(members: [Member]) -> Map<Str, Holders> {
+fn find_memberships(members: [Member]) -> Map<Str, Membership> {
   claim lists_all(result, members)
 
-  var holders = Map<Str, Holders>()
+  var memberships = Map<Str, Membership>()
   for at, member in members {
     // The members so far are listed under just their own sequences, and the rest under none.
-    invariant lists_all(holders, members[..at])
+    invariant lists_all(memberships, members[..at])
     invariant every later in at..members.size {
-      every sequence: Text { times_listed(holders, sequence, later) == 0 }
+      every sequence: Text { times_listed(memberships, sequence, later) == 0 }
     }
 
-    add_member(edit holders, u32(at), Set.of(member.words.sequences()), members.size)
+    add_member(edit memberships, u32(at), Set.of(member.words.sequences()), members.size)
   }
 
-  holders
+  memberships
 }
 
-fn add_member(edit holders: Map<Str, Holders>, at: u32, sequences: Set<Str>, group_size: Size) {
+fn add_member(
+  edit memberships: Map<Str, Membership>,
+  at: u32,
+  sequences: Set<Str>,
+  group_size: Size,
+) {
   from sequences
 
   proved require at < group_size
-    and every sequence: Text { times_listed(holders, sequence, at) == 0 }
+    and every sequence: Text { times_listed(memberships, sequence, at) == 0 }
   claim every other in 0..group_size {
     every sequence: Text {
-      if times_listed(old holders, sequence, other) <= 1 {
-        times_listed(holders, sequence, other)
-          == times_listed(old holders, sequence, other)
+      if times_listed(old memberships, sequence, other) <= 1 {
+        times_listed(memberships, sequence, other)
+          == times_listed(old memberships, sequence, other)
             + Int(other == at and sequences.has(sequence))
       }
     }
@@ -96,19 +101,19 @@ fn add_member(edit holders: Map<Str, Holders>, at: u32, sequences: Set<Str>, gro
   for own in sequences {
     invariant every other in 0..group_size {
       every sequence: Text {
-        if times_listed(old holders, sequence, other) <= 1 {
-          times_listed(holders, sequence, other)
-            == times_listed(old holders, sequence, other)
+        if times_listed(old memberships, sequence, other) <= 1 {
+          times_listed(memberships, sequence, other)
+            == times_listed(old memberships, sequence, other)
               + Int(other == at and sequences.has(sequence) and not _rest.has(sequence))
         }
       }
     }
 
-    holders.get_or_insert(own, :few([])).add(at, group_size)
+    memberships.get_or_insert(own, :few([])).add(at, group_size)
   }
 }
 
-fn Holders.add(edit self, at: u32, group_size: Size) {
+fn Membership.add(edit self, at: u32, group_size: Size) {
   claim every other in 0..group_size {
     if (old self).times(Int(at)) == 0 and (old self).times(other) <= 1 {
       @times(other) == (old self).times(other) + Int(other == at)
@@ -159,13 +164,13 @@ fn Group.count_shared(self, sequences: Set<Str>) -> List<u32> {
       shared[at] == all[..done].count(sequence => member.words.sequences().has(sequence))
     }
 
-    if @holders.get(own) is some(found) { found.count_in(edit shared) }
+    if @memberships.get(own) is some(found) { found.count_in(edit shared) }
   }
 
   shared
 }
 
-simd fn Holders.count_in(self, edit counts: [u32]) {
+simd fn Membership.count_in(self, edit counts: [u32]) {
   claim counts.size == old counts.size
   claim every at, before in old counts { counts[at] == before + @times(at) }
 

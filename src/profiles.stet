@@ -7,14 +7,14 @@
 import ./similarity { Similarity }
 
 // The numbers from `first` up to `end`.
-data Run { first: Size, end: Size } where first < end
+data NumberRun { first: Size, end: Size } where first < end
 
 // Two profiles can be compared if they come from the same dictionary, and it has all the sequences
 // of at least one of them.
 pub type Profile {
-  in_text_order: List<Run>,
-  sorted: List<Run>,  // These don't overlap.
-  count: Size,        // How many different sequences there are, even if they have no number.
+  in_text_order: List<NumberRun>,
+  sorted: List<NumberRun>,  // These don't overlap.
+  count: Size,              // How many different sequences there are, even if they have no number.
 }
 
 // Every sequence that it counts has a number.
@@ -46,7 +46,7 @@ pub fn Dictionary.add(edit self, sequences: [Str]) {
 pub fn Dictionary.profile(self, sequences: [Str]) -> Profile {
   claim if every sequence in sequences { @has(sequence) } { result.is_whole() }
 
-  var runs = List<Run>(), unnumbered = Set<Str>(), expected = 0
+  var runs = List<NumberRun>(), unnumbered = Set<Str>(), expected = 0
   for sequence in sequences {
     number = @number(sequence, expected) else {
       unnumbered.add(sequence)
@@ -56,7 +56,7 @@ pub fn Dictionary.profile(self, sequences: [Str]) -> Profile {
     if number == expected and not runs.is_empty() {
       runs[runs.size - 1].end += 1
     } else {
-      runs.push(Run { first: number, end: number + 1 })
+      runs.push(NumberRun { first: number, end: number + 1 })
     }
 
     expected = number + 1
@@ -73,8 +73,8 @@ fn Dictionary.number(self, sequence: Str, expected: Size) -> Int? {
   @sequences.position(sequence)
 }
 
-fn union(runs: [Run]) -> List<Run> {
-  var merged = List<Run>()
+fn union(runs: [NumberRun]) -> List<NumberRun> {
+  var merged = List<NumberRun>()
   for run in runs.sorted_by(run => run.first) {
     if edit merged.last() is some(last) and run.first <= last.end {
       last.end = max(last.end, run.end)

@@ -8,13 +8,19 @@ import ./store { Store, index_holds }
 import ./words { Span, Words }
 
 // What there is to read in one document.
-pub data Entry { name: Text, words: Size, passages: List<Passage>, almost_no_text: Bool = false }
-pub data Passage { line: Size, text: Text, also_in: List<Text> }
+pub data Entry {
+  name: Text,
+  words: Size,
+  passages: List<UnreadPassage>,
+  almost_no_text: Bool = false,
+}
+
+pub data UnreadPassage { line: Size, text: Text, also_in: List<Text> }
 
 pub Entry is Json { omits_defaults = true }
 
 // One or more of a document's sentences in a row, and the covered documents that have them.
-data Run { span: Span, holders: List<Id> }
+data SentenceRun { span: Span, holders: List<Id> }
 
 spec fn is_read(documents: [Document], texts: [Text], sentence: Str) -> Bool {
   any id, document in documents {
@@ -38,11 +44,11 @@ spec fn words_in(all: [[u8]], span: Span) -> [[u8]] {
   if span.end <= all.size { all[span.first..span.end] } else { [] }
 }
 
-spec fn words_of_runs(all: [[u8]], runs: [Run]) -> [[u8]] {
+spec fn words_of_runs(all: [[u8]], runs: [SentenceRun]) -> [[u8]] {
   runs.flat_map(run => words_in(all, run.span))
 }
 
-spec fn times_listed(runs: [Run], all: [[u8]], sentence: [u8]) -> Int {
+spec fn times_listed(runs: [SentenceRun], all: [[u8]], sentence: [u8]) -> Int {
   runs.count(run => words_in(all, run.span).join(" ") == sentence)
 }
 
@@ -156,11 +162,11 @@ fn Entry.of(contents: Catalog, id: Id, text: Str, unread: Holders) -> Entry {
   }
 }
 
-fn as_passages(contents: Catalog, document: Words, runs: [Run]) -> List<Passage> {
+fn as_passages(contents: Catalog, document: Words, runs: [SentenceRun]) -> List<UnreadPassage> {
   claim result.flat_map(passage => words.in_excerpt(passage.text))
     == words_of_runs(document.each, runs)
 
-  runs.map(run => Passage {
+  runs.map(run => UnreadPassage {
     line: document.line(run.span.first),
     text: document.excerpt(run.span.first, run.span.end),
     also_in: run.holders[1..].map(other => copy contents.documents[other].name),
@@ -168,7 +174,7 @@ fn as_passages(contents: Catalog, document: Words, runs: [Run]) -> List<Passage>
 }
 
 // Returns a run for each unread sentence that first occurs in this document.
-fn first_occurrences(id: Id, document: Words, unread: Holders) -> List<Run> {
+fn first_occurrences(id: Id, document: Words, unread: Holders) -> List<SentenceRun> {
   claim every run in result { run.span.end <= document.each.size }
   claim every sentence: Text {
     times_listed(result, document.each, sentence) == Int(
@@ -178,7 +184,7 @@ fn first_occurrences(id: Id, document: Words, unread: Holders) -> List<Run> {
     )
   }
 
-  var runs = List<Run>(), seen = Set<Str>()
+  var runs = List<SentenceRun>(), seen = Set<Str>()
   spans = sentences.spans(document)
   for at, span in spans {
     invariant every text: Text {
@@ -193,21 +199,21 @@ fn first_occurrences(id: Id, document: Words, unread: Holders) -> List<Run> {
 
     sentence = document.run(span.first, span.end)
     if seen.add(sentence) and unread.get(sentence) is some(ids) and ids.first() == id {
-      runs.push(Run { span, holders: ids })
+      runs.push(SentenceRun { span, holders: ids })
     }
   }
 
   runs
 }
 
-fn join_adjoining(runs: [Run]) -> List<Run> {
+fn join_adjoining(runs: [SentenceRun]) -> List<SentenceRun> {
   claim every document: Words {
     if every run in runs { run.span.end <= document.each.size } {
       words_of_runs(document.each, result) == words_of_runs(document.each, runs)
     }
   }
 
-  var joined = List<Run>()
+  var joined = List<SentenceRun>()
   for at, run in runs {
     invariant every document: Words {
       if every earlier in runs[..at] { earlier.span.end <= document.each.size } {
