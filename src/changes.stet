@@ -92,8 +92,10 @@ fn effort(changes: [Change], theirs: [Str], ours: [Str]) -> Int {
       + run_effort(ours[change.added.first..change.added.end])
   })
 
+  // A move's words were counted twice, as removed and as added, and each side gets a note instead.
   found = moves.find(theirs, ours, changes)
-  changed - 2 * found.sum(move => run_effort(ours[move.to..move.to + move.length]) - word_effort)
+  saved_per_side = found.sum(move => run_effort(ours[move.to..move.to + move.length]) - word_effort)
+  changed - 2 * saved_per_side
 }
 
 fn run_effort(run: [Str]) -> Int {

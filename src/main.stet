@@ -150,6 +150,8 @@ fn run(index: Path, command: Command) -> Text {
     last io.Folder.exists(_, checked) returned false and checked == name
   }
 
+  // Those two claims would mean little if a command could change a file in some other way. So apart
+  // from reading, it can only open, lock and sync the folder, and make these saves and removals.
   claim never uses files except [
     files.read,
     io.Folder.lock,
@@ -162,11 +164,13 @@ fn run(index: Path, command: Command) -> Text {
     Store.remove_unlisted,
   ]
 
-  // The index's path may lead elsewhere at any moment. So it's followed just once, and all else but
-  // a batch is reached through the open folder.
+  // The index's path may lead elsewhere at any moment, so it's followed just once.
   claim before io.Folder.open_or_create(_) { not has_opened_a_folder() }
   claim before io.Folder.open_to_edit(_) { not has_opened_a_folder() }
   claim before io.Folder.open_to_read(_) { not has_opened_a_folder() }
+
+  // The list above limits what a command changes, and this one limits where it goes. All but a
+  // batch is reached through the open folder, even if it's only read.
   claim never uses files except [
     each_document,
     io.File.read_all,

@@ -1,4 +1,8 @@
 // Compares a document exactly with every member of a group, looking up each of its sequences once.
+//
+// An undo can't use profiles.stet. It compares every pair, even of texts that have little in
+// common, and a profile is only short for a near copy. It also mustn't miss a resemblance, and
+// counting the listed ones again wouldn't notice that, so these counts are proved.
 import ./catalog { Id }
 import ./choice { Candidate }
 import ./similarity { Similarity }

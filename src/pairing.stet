@@ -29,10 +29,11 @@ pub fn is_clause_number(word: Str) -> Bool {
 // word.
 pub fn despite_renumbering(theirs: [Str], ours: [Str]) -> List<Pair>? {
   if theirs.count(is_clause_number) == ours.count(is_clause_number) { return none }
-  quick(theirs.map(unless_number), ours.map(unless_number))
+  quick(theirs.map(blank_if_clause_number), ours.map(blank_if_clause_number))
 }
 
-fn unless_number(word: Str) -> Str {
+// No word is empty, so a clause's number then pairs with any other, and with nothing else.
+fn blank_if_clause_number(word: Str) -> Str {
   if is_clause_number(word) { "" } else { word }
 }
 
