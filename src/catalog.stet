@@ -102,22 +102,21 @@ pub fn Catalog.reviewed(self) -> List<Id> {
   List<Id>.filled_by(@documents.size, id => id).filter(id => @status(id) == :reviewed)
 }
 
-pub fn Catalog.skip_segment(edit self) { @next_segment += 1 }
-
-// Adds the documents that were sealed in segment `next_segment`.
+// Adds the documents that were sealed in segment `number`.
 pub fn Catalog.add_batch(
   edit self,
   name: Str,
   digest: Digest,
   take documents: List<Document>,
+  number: Size,
   directory: Extent,
 ) {
-  require not @batches.has(name)
+  require not @batches.has(name), number >= @next_segment
   claim @documents == old @documents + old documents
 
   @batches[name] = digest
-  @segments.push(Segment { number: @next_segment, directory, document_count: documents.size })
-  @next_segment += 1
+  @segments.push(Segment { number, directory, document_count: documents.size })
+  @next_segment = number + 1
   @documents.append(documents)
 }
 
@@ -161,20 +160,23 @@ pub fn Catalog.is_compact(self) -> Bool {
       == @documents.count(document => document.place is not none)
 }
 
-// Replaces every segment by segment `next_segment`, which has each remaining text at its extent.
-pub fn Catalog.replace_segments(edit self, extents: Map<Id, Extent>, directory: Extent) {
+// Replaces every segment by segment `number`, which has each remaining text at its extent.
+pub fn Catalog.replace_segments(
+  edit self,
+  extents: Map<Id, Extent>,
+  number: Size,
+  directory: Extent,
+) {
+  require number >= @next_segment
   claim @documents.size == old @documents.size
   claim every id in 0..@documents.size { @documents[id].status() == (old @documents)[id].status() }
 
   // The old segments are about to be removed, so no text may be left in one.
-  claim @segments is [only] and only.number == old @next_segment and only.directory == directory
+  claim @segments is [only] and only.number == number and only.directory == directory
   claim every id, document in @documents {
-    if document.place is some(place) {
-      place.segment == old @next_segment and extents.get(id) == place.extent
-    }
+    if document.place is some(place) { place.segment == number and extents.get(id) == place.extent }
   }
 
-  number = @next_segment
   for id, edit document in @documents {
     if document.place is not none {
       document.place = Place { segment: number, extent: extents[id] }
@@ -182,7 +184,7 @@ pub fn Catalog.replace_segments(edit self, extents: Map<Id, Extent>, directory: 
   }
 
   @segments = [Segment { number, directory, document_count: extents.size }]
-  @next_segment += 1
+  @next_segment = number + 1
 }
 
 // A name may be a document's, or that of a batch or a folder in one, with or without its slash.

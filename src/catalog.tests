@@ -4,7 +4,7 @@ fn sample() -> Catalog {
   for (batch, files) in [("jan", ["a", "ab", "sub/c"]), ("january", ["a", "b", "c"])] {
     place = Place { segment: catalog.next_segment, extent }
     documents = files.map(file => Document { name: "{batch}/{file}", place })
-    catalog.add_batch(batch, [0; 32], documents, extent)
+    catalog.add_batch(batch, [0; 32], documents, place.segment, extent)
   }
 
   catalog

@@ -12,7 +12,7 @@ fn chosen(others: [(Status, Int)]) -> (Int?, Int?) {
   })
 
   var contents = Catalog.empty()
-  contents.add_batch("batch", [0; 32], documents, extent)
+  contents.add_batch("batch", [0; 32], documents, 1, extent)
 
   candidates = List.filled_by(others.size, id => Candidate {
     id,

@@ -94,10 +94,11 @@ fn Store.remove_unlisted(self) {
 
 fn segment_name(number: Int) -> Text { "{segment_prefix}{number}" }
 
-// Moves the catalog's `next_segment` past any that are there though it doesn't list them.
-fn Store.free_segment_number(edit self) -> Size {
-  while @folder.exists(segment_name(@catalog.next_segment)) { @catalog.skip_segment() }
-  @catalog.next_segment
+// Passes over any segments that are there though the catalog doesn't list them.
+fn Store.free_segment_number(self) -> Size {
+  var number = @catalog.next_segment
+  while @folder.exists(segment_name(number)) { number += 1 }
+  number
 }
 
 pub fn Store.text(self, id: Id) -> Text {
@@ -184,7 +185,7 @@ pub fn Store.import_batch(edit self, name: Str, source: Path) -> Bool {
     postings
   })
 
-  @catalog.add_batch(name, digest, documents, directory)
+  @catalog.add_batch(name, digest, documents, number, directory)
   save_catalog(@folder, @catalog)
   true
 }
@@ -243,7 +244,7 @@ pub fn Store.compact(edit self) {
 
   number = @free_segment_number()
   (extents, directory) = @seal_copies(number, remaining)
-  @catalog.replace_segments(extents, directory)
+  @catalog.replace_segments(extents, number, directory)
   save_catalog(@folder, @catalog)
   @remove_unlisted()
 }

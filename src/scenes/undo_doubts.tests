@@ -51,7 +51,7 @@ fn forget_order_of_marks() {
   saved = Catalog.decode(saved_catalog(), "catalog")
   documents = saved.documents.map(document => Document { ..document, review_number: 0 })
   var unordered = Catalog.empty()
-  unordered.add_batch("jan", saved.batches["jan"], documents, saved.segments[0].directory)
+  unordered.add_batch("jan", saved.batches["jan"], documents, 1, saved.segments[0].directory)
   write_file("ix/catalog", unordered.encode())
 }
 
