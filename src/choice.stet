@@ -124,48 +124,6 @@ pub fn choose(
   Choice { reviewed, unreviewed }
 }
 
-// Returns the closest of the `undone` candidates that a document's review may have leaned on.
-pub fn choose_undone(
-  contents: Catalog,
-  document: Id,
-  undone: [Candidate],
-  threshold: Threshold,
-) -> Candidate? {
-  claim if result is some(chosen) {
-    undone.has(chosen) and chosen.may_underlie(contents, document, threshold)
-  }
-
-  claim every other in undone {
-    if other.may_underlie(contents, document, threshold) {
-      result is some(chosen) and wins_over(chosen, other)
-    }
-  }
-
-  var best: Candidate? = none
-  for candidate in undone {
-    if candidate.similarity.meets(threshold)
-        and contents.documents[document].may_be_marked_after(contents.documents[candidate.id]) {
-      best = better(best, candidate)
-    }
-  }
-
-  best
-}
-
-// It meets the threshold, and was marked before the document, unless both marks have no number.
-pub spec fn Candidate.may_underlie(
-  self,
-  contents: Catalog,
-  document: Id,
-  threshold: Threshold,
-) -> Bool {
-  contents.documents.get(@id) is some(earlier)
-    and contents.documents.get(document) is some(later)
-    and (earlier.review_number < later.review_number
-      or (earlier.review_number == 0 and later.review_number == 0))
-    and @similarity.shared * 10_000 >= threshold.units * @similarity.total
-}
-
 spec fn is_as_close(chosen: Candidate, other: Candidate) -> Bool {
   chosen.is_identical
     or (not other.is_identical

@@ -10,9 +10,10 @@ import ./comparisons
 import ./findings
 import ./reading_list
 import ./report
+import ./segment
 import ./similarity { Threshold }
 import ./store { Store }
-import ./segment
+import ./undo/rechecks
 
 const default_threshold: Threshold = 0.7
 
@@ -305,14 +306,14 @@ fn review(index: Path, names: [Text]) -> Text {
 
 fn undo_review(index: Path, names: [Text], threshold: Threshold) -> Text {
   // The list is for just the documents that were reviewed, and the undo stands even if it fails.
-  claim before findings.find_rechecks(_, asked, _) {
+  claim before rechecks.find(_, asked, _) {
     store.save_catalog returned _ and last store.load_catalog returned loaded and every id: Id {
       asked.has(id) == (is_selected(loaded, names, false, id) and loaded.status(id) == :reviewed)
     }
   }
 
   claim if succeeds {
-    any findings.find_rechecks(_, _, least) returned found {
+    any rechecks.find(_, _, least) returned found {
       least == threshold and result == report.write_rechecks(found)
     }
   }
@@ -322,7 +323,7 @@ fn undo_review(index: Path, names: [Text], threshold: Threshold) -> Text {
   undone = ids.filter(id => opened.catalog.status(id) == :reviewed)
   opened.set_reviewed(ids, false)
   log_count("unreviewed", ids.size)
-  report.write_rechecks(findings.find_rechecks(opened, undone, threshold))
+  report.write_rechecks(rechecks.find(opened, undone, threshold))
 }
 
 fn withdraw(index: Path, names: [Text]) -> Text {

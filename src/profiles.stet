@@ -5,9 +5,9 @@
 // seen. A copy of the template is then a few runs of consecutive numbers, about two for each edit,
 // and a comparison takes a step for each run.
 //
-// The search can't use overlaps.stet, which takes a step for every sequence that a pair shares, and
-// keeps its whole group's texts in memory. But these counts are only tested, so findings.stet
-// counts each reported pair again.
+// The search can't use undo/overlaps.stet, which takes a step for every sequence that a pair
+// shares, and keeps its whole group's texts in memory. But these counts are only tested, so
+// findings.stet counts each reported pair again.
 import ./similarity { Similarity }
 
 // The numbers from `first` up to `end`.

@@ -2,9 +2,10 @@
 import json
 import printf
 import ./comparisons { Comparison }
-import ./findings { Finding, Recheck, Resemblance }
+import ./findings { Finding, Resemblance }
 import ./passages { Part, Passage }
 import ./reading_list { Entry }
+import ./undo/rechecks { Recheck }
 import ./words { Words }
 
 // A passage names this many of the other documents that have it, and counts the rest.
@@ -197,9 +198,9 @@ fn abridge(names: [Text]) -> Text {
   if names.size > others_named { "{named} and {names.size - others_named} more" } else { named }
 }
 
-pub fn write_rechecks(rechecks: [Recheck]) -> Text {
+pub fn write_rechecks(all: [Recheck]) -> Text {
   var out = ""
-  for recheck in rechecks {
+  for recheck in all {
     reason = match recheck.reason {
       :resembles(undone) => "resembles {describe(undone)}"
       :shares(1) => "shares 1 sentence with what was undone"

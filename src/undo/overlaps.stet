@@ -3,10 +3,10 @@
 // An undo can't use profiles.stet. It compares every pair, even of texts that have little in
 // common, and a profile is only short for a near copy. It also mustn't miss a resemblance, and
 // counting the listed ones again wouldn't notice that, so these counts are proved.
-import ./catalog { Id }
-import ./choice { Candidate }
-import ./similarity { Similarity }
-import ./words { Words }
+import ../catalog { Id }
+import ../choice { Candidate }
+import ../similarity { Similarity }
+import ../words { Words }
 
 // If more than one member in this many has a sequence, adding flags is quicker than following a
 // list.

@@ -1,17 +1,31 @@
 // Finds the reviews that resemble an undone document. Every pair is compared, so none can be
 // missed.
 import cores
-import ./catalog { Catalog, Id }
-import ./choice { Candidate }
+import ../catalog { Catalog, Id }
+import ../choice { Candidate }
+import ../similarity { Threshold }
+import ../store { Store, index_holds }
+import ../words { Words }
 import ./overlaps { Group, Member }
-import ./similarity { Threshold }
-import ./store { Store, index_holds }
-import ./words { Words }
 
 // Only this many undone documents are in memory at once, or fewer if they'd have more bytes than
 // this.
 const texts_at_once = 1024
 const bytes_at_once = 100_000_000
+
+// It meets the threshold, and was marked before the document, unless both marks have no number.
+spec fn may_underlie(
+  undone: Candidate,
+  contents: Catalog,
+  document: Id,
+  threshold: Threshold,
+) -> Bool {
+  contents.documents.get(undone.id) is some(earlier)
+    and contents.documents.get(document) is some(later)
+    and (earlier.review_number < later.review_number
+      or (earlier.review_number == 0 and later.review_number == 0))
+    and undone.similarity.shared * 10_000 >= threshold.units * undone.similarity.total
+}
 
 // Document `id` is still reviewed, and its review may rest on `other`, which it resembles.
 pub spec fn may_have_leaned(
@@ -22,7 +36,7 @@ pub spec fn may_have_leaned(
   other: Candidate,
 ) -> Bool {
   contents.documents.get(id)?.status() == :reviewed
-    and other.may_underlie(contents, id, threshold)
+    and may_underlie(other, contents, id, threshold)
     and id < texts.size
     and other.id < texts.size
     and Words.of(texts[id]) returns _
@@ -155,5 +169,33 @@ fn closest_member(index: Store, id: Id, group: Group, threshold: Threshold) -> C
   }
 
   candidates = group.compare(Words.of(index.text(id)))
-  choice.choose_undone(index.catalog, id, candidates, threshold)
+  choose_undone(index.catalog, id, candidates, threshold)
+}
+
+// Returns the closest of the `undone` candidates that a document's review may have leaned on.
+fn choose_undone(
+  contents: Catalog,
+  document: Id,
+  undone: [Candidate],
+  threshold: Threshold,
+) -> Candidate? {
+  claim if result is some(chosen) {
+    undone.has(chosen) and may_underlie(chosen, contents, document, threshold)
+  }
+
+  claim every other in undone {
+    if may_underlie(other, contents, document, threshold) {
+      result is some(chosen) and choice.wins_over(chosen, other)
+    }
+  }
+
+  var best: Candidate? = none
+  for candidate in undone {
+    if candidate.similarity.meets(threshold)
+        and contents.documents[document].may_be_marked_after(contents.documents[candidate.id]) {
+      best = choice.better(best, candidate)
+    }
+  }
+
+  best
 }

@@ -1,9 +1,9 @@
 // Finds the reviews that may have leaned on a sentence of an undone document.
 import cores
-import ./catalog { Document, Id }
-import ./holders { Holders, has_sentence }
-import ./sentences
-import ./store { Store, index_holds }
+import ../catalog { Document, Id }
+import ../holders { Holders, has_sentence }
+import ../sentences
+import ../store { Store, index_holds }
 
 // For each sentence, the lowest review number of the undone documents that have it.
 type Marks = Map<Text, Size>
