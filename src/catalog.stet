@@ -2,6 +2,7 @@
 // what commits a change.
 import bytes { Bytes }
 import xxh
+import ./marks
 import ./segment { Damaged, Extent }
 
 const header = "neardup catalog 1\n"
@@ -22,7 +23,8 @@ pub data Document {
   name: Text,
   place: Place?,
   is_reviewed: Bool = false,
-  // Which `review` last made it reviewed, counting from 1. An undo leaves this as it is.
+  // Which `review` last made it reviewed, counting from 1. An undo leaves this as it is. It's 0 if
+  // it has never been reviewed, or was marked before the index numbered its marks.
   review_number: Size = 0,
 }
 
@@ -30,16 +32,6 @@ pub type Status = unreviewed | reviewed | withdrawn
 
 pub fn Document.status(self) -> Status {
   if @place is none { :withdrawn } else if @is_reviewed { :reviewed } else { :unreviewed }
-}
-
-// Older indexes didn't number their marks, so any of those may have come before any other.
-pub fn Document.may_be_marked_after(self, other: Document) -> Bool {
-  @review_number > other.review_number or other.review_number == 0
-}
-
-// Here the marks that older indexes didn't number count as made together.
-pub fn Document.is_marked_before(self, other: Document) -> Bool {
-  @review_number < other.review_number
 }
 
 pub type Catalog {
@@ -129,18 +121,18 @@ pub fn Catalog.set_reviewed(edit self, ids: [Id], is_reviewed: Bool) {
     if @documents[id].is_reviewed and not before.is_reviewed {
       every other, earlier in old @documents {
         is_new_too = @documents[other].is_reviewed and not earlier.is_reviewed
-        @documents[id].may_be_marked_after(@documents[other]) == not is_new_too
-          and not @documents[other].may_be_marked_after(@documents[id])
+        marks.order(@documents[id].review_number, @documents[other].review_number)
+          == if is_new_too { :together } else { :later }
       }
     } else {
       @documents[id].review_number == before.review_number
     }
   }
 
-  latest = @documents.map(document => document.review_number).max() else 0
+  mark = marks.next(@documents)
   for id in ids {
     edit document = @documents[id]
-    if is_reviewed and not document.is_reviewed { document.review_number = latest + 1 }
+    if is_reviewed and not document.is_reviewed { document.review_number = mark }
     document.is_reviewed = is_reviewed
   }
 }

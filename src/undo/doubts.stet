@@ -2,13 +2,14 @@
 import cores
 import ../catalog { Document, Id }
 import ../holders { Holders, has_sentence }
+import ../marks { Mark }
 import ../sentences
 import ../store { Store, index_holds }
 
-// For each sentence, the lowest review number of the undone documents that have it.
-type Marks = Map<Text, Size>
+// For each sentence, the earliest mark of the undone documents that have it.
+type EarliestMarks = Map<Text, Mark>
 
-spec fn precedes_reviews(documents: [Document], texts: [Text], mark: Size, sentence: Str) -> Bool {
+spec fn precedes_reviews(documents: [Document], texts: [Text], mark: Mark, sentence: Str) -> Bool {
   every id, document in documents {
     if document.status() == :reviewed and has_sentence(texts, id, sentence) {
       mark < document.review_number
@@ -45,16 +46,16 @@ pub fn count(index: Store, undone: [Id]) -> List<Size> {
 
   documents = index.catalog.documents
   no_doubts = List<Size>.filled(documents.size, 0)
-  first = undone.min_by(id => documents[id].review_number) else return no_doubts
-  is_later = documents.map(
-    document => document.status() == :reviewed and documents[first].is_marked_before(document)
-  )
+  first = marks.earliest(documents, undone) else return no_doubts
+
+  // Here, unlike for a resemblance, marks whose order is unknown count as made together.
+  is_later = marks.reviews_that_are([:later], first, documents)
   if not is_later.has(true) { return no_doubts }
 
   count_in_each(index, is_later, find_doubtful(index, undone))
 }
 
-fn find_doubtful(index: Store, undone: [Id]) -> Marks {
+fn find_doubtful(index: Store, undone: [Id]) -> EarliestMarks {
   claim every texts: List<Text> {
     every sentence: Text {
       if succeeds and index_holds(texts) {
@@ -64,26 +65,28 @@ fn find_doubtful(index: Store, undone: [Id]) -> Marks {
   }
 
   documents = index.catalog.documents
-  last = undone.max_by(id => documents[id].review_number) else return Map()
+  last = marks.latest(documents, undone) else return Map()
+
+  // A review that's later than all the undone ones can't clear any of their sentences.
   no_later =
-    index.catalog.reviewed().filter(id => not documents[last].is_marked_before(documents[id]))
+    index.catalog.reviewed().filter(id => marks.order(documents[id].review_number, last) != :later)
 
   found = holders.among(index, undone)
   spec all = found
   var doubtful = earliest_marks(documents, found)
-  spec marks = doubtful
+  spec earliest = doubtful
   prove every texts: List<Text> {
     every sentence: Text {
       if index_holds(texts) {
         is_doubtful(documents, texts, undone, sentence)
-            == (marks.get(sentence) is some(mark)
+            == (earliest.get(sentence) is some(mark)
               and precedes_reviews(documents, texts, mark, sentence))
-          and if marks.get(sentence) is some(first) { first <= documents[last].review_number }
+          and if earliest.get(sentence) is some(first) { first <= last }
       }
     }
   } by {
     if index_holds(texts) {
-      earliest_mark_decides(all, marks, documents, texts, undone, sentence)
+      earliest_mark_decides(all, earliest, documents, texts, undone, sentence)
     }
   }
 
@@ -91,46 +94,45 @@ fn find_doubtful(index: Store, undone: [Id]) -> Marks {
     edit doubtful,
     index,
     no_later,
-    (document, mark) => document.review_number <= mark,
+    (document, mark) => marks.order(document.review_number, mark) != :later,
   )
   doubtful
 }
 
-spec fn are_earliest(marks: Marks, documents: [Document], found: Holders) -> Bool {
-  (every sentence, _ in marks { found.has(sentence) }) and every sentence, ids in found {
-    marks.get(sentence) is some(mark) and is_earliest(mark, documents, ids)
+spec fn are_earliest(earliest: EarliestMarks, documents: [Document], found: Holders) -> Bool {
+  (every sentence, _ in earliest { found.has(sentence) }) and every sentence, ids in found {
+    earliest.get(sentence) is some(mark) and is_earliest(mark, documents, ids)
   }
 }
 
-spec fn is_earliest(mark: Size, documents: [Document], ids: [Id]) -> Bool {
+spec fn is_earliest(mark: Mark, documents: [Document], ids: [Id]) -> Bool {
   (any id in ids { documents.get(id)?.review_number == mark })
     and every id in ids { id < documents.size and mark <= documents[id].review_number }
 }
 
-fn earliest_marks(documents: [Document], take found: Holders) -> Marks {
+fn earliest_marks(documents: [Document], take found: Holders) -> EarliestMarks {
   claim are_earliest(result, documents, old found)
 
-  var marks: Marks = Map()
+  var earliest: EarliestMarks = Map()
   for sentence, ids in take found {
-    first = ids.min_by(id => documents[id].review_number) else panic("each sentence has a holder")
-    marks[sentence] = documents[first].review_number
+    earliest[sentence] = marks.earliest(documents, ids) else panic("each sentence has a holder")
   }
 
-  marks
+  earliest
 }
 
 proof fn earliest_mark_decides(
   all: Holders,
-  marks: Marks,
+  earliest: EarliestMarks,
   documents: [Document],
   texts: [Text],
   undone: [Id],
   sentence: Text,
 ) {
-  require holders.are_among(all, texts, undone), are_earliest(marks, documents, all)
+  require holders.are_among(all, texts, undone), are_earliest(earliest, documents, all)
   claim is_doubtful(documents, texts, undone, sentence)
-    == (marks.get(sentence) is some(mark) and precedes_reviews(documents, texts, mark, sentence))
-  claim if marks.get(sentence) is some(mark) {
+    == (earliest.get(sentence) is some(mark) and precedes_reviews(documents, texts, mark, sentence))
+  claim if earliest.get(sentence) is some(mark) {
     any id in undone { documents.get(id)?.review_number == mark }
   }
 
@@ -143,7 +145,7 @@ proof fn earliest_mark_decides(
   }
 }
 
-fn count_in_each(index: Store, is_wanted: [Bool], doubtful: Marks) -> List<Size> {
+fn count_in_each(index: Store, is_wanted: [Bool], doubtful: EarliestMarks) -> List<Size> {
   claim if succeeds { result.size == is_wanted.size }
   claim every texts: List<Text> {
     if succeeds and index_holds(texts) {
@@ -161,7 +163,7 @@ fn count_in_each(index: Store, is_wanted: [Bool], doubtful: Marks) -> List<Size>
   })
 }
 
-fn count_in(text: Str, doubtful: Marks) -> Size {
+fn count_in(text: Str, doubtful: EarliestMarks) -> Size {
   claim sentences.of(text) returns _
   claim (result > 0) == any sentence in sentences.of(text) { doubtful.has(sentence) }
 

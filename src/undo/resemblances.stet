@@ -3,6 +3,7 @@
 import cores
 import ../catalog { Catalog, Id }
 import ../choice { Candidate }
+import ../marks
 import ../similarity { Threshold }
 import ../store { Store, index_holds }
 import ../words { Words }
@@ -12,6 +13,9 @@ import ./overlaps { Group, Member }
 // this.
 const texts_at_once = 1024
 const bytes_at_once = 100_000_000
+
+// If the order of two marks is unknown, either review may have leaned on the other.
+const possibly_later: List<marks.Order> = [:later, :unknown]
 
 // It meets the threshold, and was marked before the document, unless both marks have no number.
 spec fn may_underlie(
@@ -126,10 +130,8 @@ fn closest_in_group(index: Store, undone: [Id], threshold: Threshold) -> List<Ca
 
   documents = index.catalog.documents
   nothing = List<Candidate?>.filled(documents.size, none)
-  first = undone.min_by(id => documents[id].review_number) else return nothing
-  is_later = documents.map(
-    document => document.status() == :reviewed and document.may_be_marked_after(documents[first])
-  )
+  first = marks.earliest(documents, undone) else return nothing
+  is_later = marks.reviews_that_are(possibly_later, first, documents)
   if not is_later.has(true) { return nothing }
 
   members = read_members(index, undone)
@@ -189,12 +191,12 @@ fn choose_undone(
     }
   }
 
+  mark = contents.documents[document].review_number
   var best: Candidate? = none
   for candidate in undone {
-    if candidate.similarity.meets(threshold)
-        and contents.documents[document].may_be_marked_after(contents.documents[candidate.id]) {
-      best = choice.better(best, candidate)
-    }
+    if not candidate.similarity.meets(threshold) { continue }
+    order = marks.order(mark, contents.documents[candidate.id].review_number)
+    if possibly_later.has(order) { best = choice.better(best, candidate) }
   }
 
   best
