@@ -1,12 +1,12 @@
 // Finds which documents have each sentence. A sentence is looked up by all its words, and not by a
 // hash, so that nobody can write one that passes for another.
 import cores
-import ./catalog { Document, Id }
+import ./catalog { Id }
 import ./sentences
 import ./store { Store, index_holds }
 
 // Only this many texts are in memory at once.
-const texts_at_once = 128
+pub const texts_at_once = 128
 
 // For each sentence, the documents that have it, each once.
 pub type Holders = Map<Text, List<Id>>
@@ -75,83 +75,49 @@ fn add_document(edit found: Holders, id: Id, own: [Text]) {
   }
 }
 
-spec fn are_struck_out<T: Equal + Copy>(
-  before: Map<Text, T>,
-  after: Map<Text, T>,
-  documents: [Document],
-  texts: [Text],
-  reviewed: [Id],
-  vouches_for: pure fn(Document, T) -> Bool,
-) -> Bool {
-  (every sentence, value in after { before.get(sentence) == value })
-    and every sentence, value in before {
-      after.has(sentence) == not any id in reviewed {
-        has_sentence(texts, id, sentence)
-          and documents.get(id) is some(document)
-          and vouches_for(document, value)
-      }
+spec fn are_struck_out(before: Holders, after: Holders, texts: [Text], ids: [Id]) -> Bool {
+  (every sentence, holders in after { before.get(sentence) == holders })
+    and every sentence, _ in before {
+      after.has(sentence) == not any id in ids { has_sentence(texts, id, sentence) }
     }
 }
 
-// Takes out each sentence that one of the `reviewed` documents has, if that document `vouches_for`
-// the sentence's value.
-pub fn strike_out<T: Equal + Copy>(
-  edit found: Map<Text, T>,
-  index: Store,
-  reviewed: [Id],
-  vouches_for: pure fn(Document, T) -> Bool,
-) {
-  spec documents = index.catalog.documents
+// Takes out each sentence that one of these documents has.
+pub fn strike_out(edit found: Holders, index: Store, ids: [Id]) {
   claim every texts: List<Text> {
-    if succeeds and index_holds(texts) {
-      are_struck_out(old found, found, documents, texts, reviewed, vouches_for)
-    }
+    if succeeds and index_holds(texts) { are_struck_out(old found, found, texts, ids) }
   }
 
   if found.is_empty() { return }
   spec var done = 0
-  for chunk in reviewed.chunks(texts_at_once) {
-    invariant 0 <= done <= reviewed.size
-    invariant _rest.remaining() == reviewed[done..].chunks(texts_at_once).remaining()
+  for chunk in ids.chunks(texts_at_once) {
+    invariant 0 <= done <= ids.size
+    invariant _rest.remaining() == ids[done..].chunks(texts_at_once).remaining()
     invariant every texts: List<Text> {
-      if index_holds(texts) {
-        are_struck_out(old found, found, documents, texts, reviewed[..done], vouches_for)
-      }
+      if index_holds(texts) { are_struck_out(old found, found, texts, ids[..done]) }
     }
 
     for at, own in read_sentences(index, chunk) {
       invariant every texts: List<Text> {
-        if index_holds(texts) {
-          are_struck_out(old found, found, documents, texts, reviewed[..done + at], vouches_for)
-        }
+        if index_holds(texts) { are_struck_out(old found, found, texts, ids[..done + at]) }
       }
 
-      strike_document(edit found, index.catalog.documents[chunk[at]], own, vouches_for)
+      strike_document(edit found, own)
     }
 
     spec done += chunk.size
   }
 }
 
-fn strike_document<T: Equal + Copy>(
-  edit found: Map<Text, T>,
-  document: Document,
-  own: [Text],
-  vouches_for: pure fn(Document, T) -> Bool,
-) {
-  claim every sentence, value in found { (old found).get(sentence) == value }
-  claim every sentence, value in old found {
-    found.has(sentence) == not (own.has(sentence) and vouches_for(document, value))
-  }
+fn strike_document(edit found: Holders, own: [Text]) {
+  claim every sentence, ids in found { (old found).get(sentence) == ids }
+  claim every sentence, _ in old found { found.has(sentence) == not own.has(sentence) }
 
-  for sentence in own {
-    if found.get(sentence) is some(value) and vouches_for(document, value) {
-      _ = found.swap_remove(sentence)
-    }
-  }
+  for sentence in own { _ = found.swap_remove(sentence) }
 }
 
-fn read_sentences(index: Store, ids: [Id]) -> List<List<Text>> {
+// Returns each of these documents' sentences.
+pub fn read_sentences(index: Store, ids: [Id]) -> List<List<Text>> {
   claim if succeeds { result.size == ids.size }
   claim every texts: List<Text> {
     every at, id in ids {

@@ -111,7 +111,7 @@ fn find_unread(index: Store, covered: [Id]) -> Holders {
   }
 
   var unread = holders.among(index, covered)
-  holders.strike_out(edit unread, index, index.catalog.reviewed(), (_, _) => true)
+  holders.strike_out(edit unread, index, index.catalog.reviewed())
   unread
 }
 

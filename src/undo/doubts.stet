@@ -90,12 +90,7 @@ fn find_doubtful(index: Store, undone: [Id]) -> EarliestMarks {
     }
   }
 
-  holders.strike_out(
-    edit doubtful,
-    index,
-    no_later,
-    (document, mark) => marks.order(document.review_number, mark) != :later,
-  )
+  clear(edit doubtful, index, no_later)
   doubtful
 }
 
@@ -142,6 +137,71 @@ proof fn earliest_mark_decides(
 
   if all.get(sentence) is some(ids) {
     prove every id in ids { holders.lists(all, sentence, id) and undone.has(id) }
+  }
+}
+
+spec fn are_cleared(
+  before: EarliestMarks,
+  after: EarliestMarks,
+  documents: [Document],
+  texts: [Text],
+  reviewed: [Id],
+) -> Bool {
+  (every sentence, mark in after { before.get(sentence) == mark })
+    and every sentence, mark in before {
+      after.has(sentence) == not any id in reviewed {
+        has_sentence(texts, id, sentence)
+          and documents.get(id) is some(document)
+          and document.review_number <= mark
+      }
+    }
+}
+
+// Takes out each sentence that one of the `reviewed` documents has, if that review is no later than
+// the sentence's mark, and so can't have leaned on it.
+fn clear(edit doubtful: EarliestMarks, index: Store, reviewed: [Id]) {
+  spec documents = index.catalog.documents
+  claim every texts: List<Text> {
+    if succeeds and index_holds(texts) {
+      are_cleared(old doubtful, doubtful, documents, texts, reviewed)
+    }
+  }
+
+  if doubtful.is_empty() { return }
+  spec var done = 0
+  for chunk in reviewed.chunks(holders.texts_at_once) {
+    invariant 0 <= done <= reviewed.size
+    invariant _rest.remaining() == reviewed[done..].chunks(holders.texts_at_once).remaining()
+    invariant every texts: List<Text> {
+      if index_holds(texts) {
+        are_cleared(old doubtful, doubtful, documents, texts, reviewed[..done])
+      }
+    }
+
+    for at, own in holders.read_sentences(index, chunk) {
+      invariant every texts: List<Text> {
+        if index_holds(texts) {
+          are_cleared(old doubtful, doubtful, documents, texts, reviewed[..done + at])
+        }
+      }
+
+      clear_by_review(edit doubtful, index.catalog.documents[chunk[at]].review_number, own)
+    }
+
+    spec done += chunk.size
+  }
+}
+
+fn clear_by_review(edit doubtful: EarliestMarks, review: Mark, own: [Text]) {
+  claim every sentence, mark in doubtful { (old doubtful).get(sentence) == mark }
+  claim every sentence, mark in old doubtful {
+    doubtful.has(sentence) == not (own.has(sentence) and review <= mark)
+  }
+
+  for sentence in own {
+    if doubtful.get(sentence) is some(mark) and marks.order(review, mark) != :later {
+      _ = doubtful.swap_remove(sentence)
+    }
   }
 }
 
