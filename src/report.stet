@@ -11,6 +11,20 @@ import ./words { Words }
 // A passage names this many of the other documents that have it, and counts the rest.
 const others_named = 3
 
+// Scans that gave no text, or just a stamp, are identical, and mustn't pass for one that has been
+// read. So every report and reading list warns of them.
+table Warning    | message: Str {
+  no_text        | "it has no text, so read its original"
+  almost_no_text | "it has almost no text, so read its original"
+}
+
+// A document's JSON line gives its warning by these two fields.
+table Warning.of(words: Size, almost_no_text: Bool) -> Warning? {
+  0 | _     => :no_text
+  _ | true  => :almost_no_text
+  _ | false => none
+}
+
 // Only the characters that are unsafe to print are replaced.
 spec fn is_safe_copy(safe: Str, line: Str) -> Bool {
   safe.chars.remaining()
@@ -80,8 +94,7 @@ fn as_text(finding: Finding) -> Text {
   }
 
   var out = ""
-  add_line(edit out, finding.name)
-  add_warning(edit out, finding.words, finding.almost_no_text)
+  add_heading(edit out, finding.name, Warning.of(finding.words, finding.almost_no_text))
 
   if finding.reviewed_match is some(reviewed) {
     add_line(edit out, "  reviewed match: {describe(reviewed)}")
@@ -142,8 +155,7 @@ fn comparison_text(comparison: Comparison, form: Str) -> Text {
   }
 
   var out = ""
-  add_line(edit out, comparison.name)
-  add_warning(edit out, comparison.words, comparison.almost_no_text)
+  add_heading(edit out, comparison.name, Warning.of(comparison.words, comparison.almost_no_text))
   if comparison.against is some(resemblance) {
     add_line(edit out, "  against: {describe(resemblance)}")
   } else {
@@ -181,9 +193,9 @@ pub fn write_reading_list(entries: [Entry], is_json: Bool) -> Text {
 fn add_entry(edit out: Text, entry: Entry) {
   claim prints_entry(out, entry), keeps_lines(old out, out)
 
-  if entry.passages.is_empty() and entry.words > 0 and not entry.almost_no_text { return }
-  add_line(edit out, entry.name)
-  add_warning(edit out, entry.words, entry.almost_no_text)
+  warning = Warning.of(entry.words, entry.almost_no_text)
+  if entry.passages.is_empty() and warning is none { return }
+  add_heading(edit out, entry.name, warning)
   for passage in entry.passages {
     add_line(edit out, "  @ line {passage.line}")
     add_marked(edit out, "+", passage.text)
@@ -233,18 +245,11 @@ spec fn keeps_lines(before: [u8], after: [u8]) -> Bool {
   }
 }
 
-// Scans that gave no text, or just a stamp, are identical, and mustn't pass for one that has been
-// read.
-fn add_warning(edit out: Text, word_count: Size, almost_no_text: Bool) {
+fn add_heading(edit out: Text, name: Str, warning: Warning?) {
   claim keeps_lines(old out, out)
 
-  if word_count == 0 {
-    add_line(edit out, "  warning: it has no text, so read its original")
-  }
-
-  if almost_no_text {
-    add_line(edit out, "  warning: it has almost no text, so read its original")
-  }
+  add_line(edit out, name)
+  if warning is some(given) { add_line(edit out, "  warning: {given.message}") }
 }
 
 fn add_passage(edit out: Text, passage: Passage) {
