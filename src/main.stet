@@ -239,11 +239,11 @@ fn report_on(opened: Store, ids: [Id], options: Report) -> Text {
     any findings.find(_, asked, threshold) returned found {
       asked == ids
         and threshold == options.threshold
-        and result == report.write(found, options.json)
+        and result == report.write_findings(found, options.json)
     }
   }
 
-  report.write(findings.find(opened, ids, options.threshold), options.json)
+  report.write_findings(findings.find(opened, ids, options.threshold), options.json)
 }
 
 fn report_against(opened: Store, ids: [Id], form_name: Str, options: Report) -> Text {

@@ -1,5 +1,5 @@
 // Writes findings, comparisons and reading lists, for people or for other programs.
-import json
+import json { Json }
 import printf
 import ./comparisons { Comparison }
 import ./findings { Finding, Resemblance }
@@ -24,6 +24,55 @@ table Warning.of(words: Size, almost_no_text: Bool) -> Warning? {
   _ | true  => :almost_no_text
   _ | false => none
 }
+
+// What a report says of one document, whether that was compared with its match or with a form.
+data Section {
+  name: Str,
+  warning: Warning?,
+  summary: List<Text>,  // Lines that say what it resembles, or how much there is to read.
+  passages: [Passage],
+}
+
+fn Section.of_finding(finding: Finding) -> Section {
+  claim if finding.passages is some(differing) { result.passages == differing }
+
+  var summary = List<Text>()
+  if finding.reviewed_match is some(reviewed) {
+    summary.push("reviewed match: {describe(reviewed)}")
+  } else {
+    summary.push("no reviewed match: {words_to_read(finding.words)}")
+  }
+
+  if finding.closer_unreviewed is some(earlier) {
+    summary.push("not yet reviewed: {describe(earlier)}")
+  }
+
+  Section {
+    name: finding.name,
+    warning: Warning.of(finding.words, finding.almost_no_text),
+    summary,
+    passages: if finding.passages is some(differing) { differing } else { [] },
+  }
+}
+
+fn Section.of_comparison(comparison: Comparison, form: Str) -> Section {
+  claim if comparison.passages is some(differing) { result.passages == differing }
+
+  line = if comparison.against is some(resemblance) {
+    "against: {describe(resemblance)}"
+  } else {
+    "too far from {form}: {words_to_read(comparison.words)}"
+  }
+
+  Section {
+    name: comparison.name,
+    warning: Warning.of(comparison.words, comparison.almost_no_text),
+    summary: [line],
+    passages: if comparison.passages is some(differing) { differing } else { [] },
+  }
+}
+
+fn words_to_read(count: Size) -> Text { "{count.with_noun("word", "words")} to read" }
 
 // Only the characters that are unsafe to print are replaced.
 spec fn is_safe_copy(safe: Str, line: Str) -> Bool {
@@ -54,121 +103,65 @@ spec fn prints_passage(out: [u8], passage: Passage) -> Bool {
   prints_parts(out, "-", passage.removed) and prints_parts(out, "+", passage.added)
 }
 
-// Each word of a document is printed on a line marked +, unless it was read in the match.
-pub proof fn no_word_is_hidden(finding: Finding, theirs: Words, ours: Words, at: Size) {
-  require at < ours.each.size
-  require finding.passages is some(shown) and shown == passages.between(theirs, ours)
-  claim passages.was_read(theirs.each, ours.each, at)
-    or prints_word(as_text(finding), ours.each[at])
-
-  if finding.passages is some(all) {
-    prove every passage in all {
-      if passages.has_word(passage.added, ours.each[at]) {
-        prints_word(as_text(finding), ours.each[at])
-      }
-    }
-  }
-}
-
 spec fn prints_word(out: [u8], word: [u8]) -> Bool {
   any line: List<u8> { line.parts(' ').has(word) and prints_line(out, "+", line) }
 }
 
-pub fn write(all: [Finding], is_json: Bool) -> Text {
-  claim every finding in all {
-    result.contains(if is_json { as_json(finding) } else { as_text(finding) })
-  }
-
-  all.map(finding => if is_json { as_json(finding) } else { as_text(finding) }).join("")
-}
-
-fn as_json(finding: Finding) -> Text {
-  claim json.means(result, finding)
-
-  json.encode(finding) + "\n"
-}
-
-fn as_text(finding: Finding) -> Text {
-  claim if finding.passages is some(differing) {
-    every passage in differing { prints_passage(result, passage) }
-  }
-
-  var out = ""
-  add_heading(edit out, finding.name, Warning.of(finding.words, finding.almost_no_text))
-
-  if finding.reviewed_match is some(reviewed) {
-    add_line(edit out, "  reviewed match: {describe(reviewed)}")
-  } else {
-    add_line(edit out, "  no reviewed match: {finding.words.with_noun("word", "words")} to read")
-  }
-
-  if finding.closer_unreviewed is some(earlier) {
-    add_line(edit out, "  not yet reviewed: {describe(earlier)}")
-  }
-
-  if finding.passages is some(differing) {
-    for passage in differing { add_passage(edit out, passage) }
-  }
-
-  out
-}
-
-// Each word of a document is printed on a line marked +, unless the form has it in the same run.
-pub proof fn no_departure_is_hidden(
-  comparison: Comparison,
-  form: Str,
-  theirs: Words,
-  ours: Words,
-  at: Size,
-) {
+// Each word of a document is printed on a line marked +, unless the match or the form has it in the
+// same run.
+pub proof fn no_word_is_hidden(section: Section, theirs: Words, ours: Words, at: Size) {
   require at < ours.each.size
-  require comparison.passages is some(shown) and shown == passages.between(theirs, ours)
+  require section.passages == passages.between(theirs, ours)
   claim passages.was_read(theirs.each, ours.each, at)
-    or prints_word(comparison_text(comparison, form), ours.each[at])
+    or prints_word(as_text(section), ours.each[at])
 
-  if comparison.passages is some(all) {
-    prove every passage in all {
-      if passages.has_word(passage.added, ours.each[at]) {
-        prints_word(comparison_text(comparison, form), ours.each[at])
-      }
+  prove every passage in section.passages {
+    if passages.has_word(passage.added, ours.each[at]) {
+      prints_word(as_text(section), ours.each[at])
     }
   }
 }
 
+spec fn prints_each<T: Json>(
+  out: Str,
+  all: [T],
+  is_json: Bool,
+  section: pure fn(T) -> Section,
+) -> Bool {
+  every one in all {
+    out.contains(if is_json { as_json(one) } else { as_text(section(one)) })
+  }
+}
+
+pub fn write_findings(all: [Finding], is_json: Bool) -> Text {
+  claim prints_each(result, all, is_json, Section.of_finding)
+
+  write(all, is_json, Section.of_finding)
+}
+
 pub fn write_comparisons(all: [Comparison], form: Str, is_json: Bool) -> Text {
-  claim every one in all {
-    result.contains(if is_json { comparison_json(one) } else { comparison_text(one, form) })
-  }
+  claim prints_each(result, all, is_json, one => Section.of_comparison(one, form))
 
-  all.map(one => if is_json { comparison_json(one) } else { comparison_text(one, form) }).join("")
+  write(all, is_json, one => Section.of_comparison(one, form))
 }
 
-fn comparison_json(comparison: Comparison) -> Text {
-  claim json.means(result, comparison)
-
-  json.encode(comparison) + "\n"
+fn write<T: Json>(all: [T], is_json: Bool, section: pure fn(T) -> Section) -> Text {
+  all.map(one => if is_json { as_json(one) } else { as_text(section(one)) }).join("")
 }
 
-fn comparison_text(comparison: Comparison, form: Str) -> Text {
-  claim if comparison.passages is some(differing) {
-    every passage in differing { prints_passage(result, passage) }
-  }
+fn as_json<T: Json>(value: T) -> Text {
+  claim json.means(result, value)
+
+  json.encode(value) + "\n"
+}
+
+fn as_text(section: Section) -> Text {
+  claim every passage in section.passages { prints_passage(result, passage) }
 
   var out = ""
-  add_heading(edit out, comparison.name, Warning.of(comparison.words, comparison.almost_no_text))
-  if comparison.against is some(resemblance) {
-    add_line(edit out, "  against: {describe(resemblance)}")
-  } else {
-    add_line(
-      edit out,
-      "  too far from {form}: {comparison.words.with_noun("word", "words")} to read",
-    )
-  }
-
-  if comparison.passages is some(differing) {
-    for passage in differing { add_passage(edit out, passage) }
-  }
-
+  add_heading(edit out, section.name, section.warning)
+  for line in section.summary { add_line(edit out, "  {line}") }
+  for passage in section.passages { add_passage(edit out, passage) }
   out
 }
 
@@ -179,9 +172,7 @@ spec fn prints_entry(out: [u8], entry: Entry) -> Bool {
 pub fn write_reading_list(entries: [Entry], is_json: Bool) -> Text {
   claim is_json or every entry in entries { prints_entry(result, entry) }
 
-  if is_json {
-    return entries.map(entry => json.encode(entry) + "\n").join("")
-  }
+  if is_json { return entries.map(entry => as_json(entry)).join("") }
 
   var out = ""
   for entry in entries { add_entry(edit out, entry) }

@@ -10,13 +10,13 @@ fn contract(clauses: [Clause]) -> List<Text> {
 
 // With one word on each line, a line's number is its word's position, counting from 1.
 fn printed(theirs: [Text], ours: [Text]) -> Text {
-  as_text(Finding {
+  as_text(Section.of_finding(Finding {
     name: "ours",
     words: ours.size,
     reviewed_match: none,
     passages: passages.between(Words.of(theirs.join("\n")), Words.of(ours.join("\n"))),
     closer_unreviewed: none,
-  })
+  }))
 }
 
 fn number(field: Str) -> Int { field.trim_suffix(":").to_int() else panic("it's a number") }
