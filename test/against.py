@@ -2,11 +2,10 @@
 # Runs the built program, $PROGRAM, on 5,000 contracts of 5,000 words and their form. Some have
 # barely a sequence of it, so a search by keys would miss them.
 import json
-import os
 import random
-import subprocess
 
-PROGRAM = os.environ["PROGRAM"]
+from helpers import document_names, edited_copy, import_batch, run, sequences, shared_and_total
+
 BATCH_SIZE = 5000
 WORDS = 5000
 FORM = "forms/supply"
@@ -20,28 +19,7 @@ def draw_contract():
     if rng.random() < 0.1:
         kept = rng.randrange(12)
         return form[:kept] + rng.choices(vocabulary, k=WORDS - kept)
-    words = list(form)
-    for _ in range(rng.randrange(100)):
-        at = rng.randrange(len(words))
-        words[at : at + rng.randrange(20)] = rng.choices(vocabulary, k=rng.randrange(20))
-    return words
-
-
-# With one word on each line, a line's number is its word's position, counting from 1.
-def import_batch(batch, texts):
-    os.mkdir(batch)
-    for name, words in texts.items():
-        with open(name, "w") as file:
-            file.write("\n".join(words))
-    run("import", batch, batch)
-
-
-def run(*arguments):
-    return subprocess.run([PROGRAM, "index", *arguments], check=True, stdout=subprocess.PIPE).stdout
-
-
-def sequences(words):
-    return set(zip(*(words[offset:] for offset in range(5))))
+    return edited_copy(rng, form, vocabulary, 100)
 
 
 def spell_out(parts, other):
@@ -67,18 +45,16 @@ def rebuild(passages, contract):
     return words + form[at:]
 
 
-contracts = {f"new/{number:04}": draw_contract() for number in range(BATCH_SIZE)}
+contracts = {name: draw_contract() for name in document_names("new", BATCH_SIZE)}
 run("init")
-import_batch("new", contracts)
-import_batch("forms", {FORM: form})
+
+# With one word on each line, a line's number is its word's position, counting from 1.
+import_batch("new", contracts, "\n".join)
+import_batch("forms", {FORM: form}, "\n".join)
 run("review", FORM)
 
 theirs = sequences(form)
-counts = {}
-for name, words in contracts.items():
-    ours = sequences(words)
-    shared = len(ours & theirs)
-    counts[name] = shared, len(ours) + len(theirs) - shared
+counts = {name: shared_and_total(sequences(words), theirs) for name, words in contracts.items()}
 
 for options, least in (([], 7000), (["--threshold", "0.0001"], 1)):
     lines = run("report", "new", "forms", "--against", FORM, "--json", *options).splitlines()

@@ -3,11 +3,10 @@
 # They share stock clauses, but none resembles another.
 import collections
 import json
-import os
 import random
-import subprocess
 
-PROGRAM = os.environ["PROGRAM"]
+from helpers import document_names, import_batch, run
+
 BATCH_SIZE = 5000
 CLAUSES = 250
 CLAUSE_WORDS = 20
@@ -19,31 +18,26 @@ def wording(clause):
     return f"Clause {clause} {'so ' * (CLAUSE_WORDS - 3)}ends."
 
 
+def as_text(clauses):
+    return "\n".join(map(wording, clauses))
+
+
 # Returns each contract's clauses, of which a fifth are from the stock.
-def write_batch(batch, stock):
-    os.mkdir(batch)
-    contracts = {}
-    for number in range(BATCH_SIZE):
-        name = f"{batch}/{number:04}"
-        contracts[name] = [
+def draw_batch(batch, stock):
+    return {
+        name: [
             rng.choice(stock) if rng.random() < 0.2 else rng.getrandbits(48) for _ in range(CLAUSES)
         ]
-        with open(name, "w") as file:
-            file.write("\n".join(map(wording, contracts[name])))
-    return contracts
+        for name in document_names(batch, BATCH_SIZE)
+    }
 
 
-def run(*arguments):
-    command = [PROGRAM, "index", *arguments]
-    return subprocess.run(command, check=True, stdout=subprocess.PIPE, text=True).stdout.splitlines()
-
-
-old = write_batch("old", range(0, 50_000))
-new = write_batch("new", range(25_000, 75_000))
+old = draw_batch("old", range(0, 50_000))
+new = draw_batch("new", range(25_000, 75_000))
 run("init")
-run("import", "old", "old")
+import_batch("old", old, as_text)
 run("review", "old")
-run("import", "new", "new")
+import_batch("new", new, as_text)
 
 read = set().union(*old.values())
 unread = collections.defaultdict(list)
@@ -52,12 +46,12 @@ for name, clauses in new.items():
         if clause not in read:
             unread[clause].append(name)
 
-lines = run("unread", "new")
+lines = run("unread", "new").splitlines()
 assert [line[6:] for line in lines if line.startswith("    + ")] == list(map(wording, unread))
 total = BATCH_SIZE * CLAUSES * CLAUSE_WORDS
 assert lines[-1] == f"to read: {len(unread) * CLAUSE_WORDS} of {total} words"
 
-lines = run("unread", "new", "--json")
+lines = run("unread", "new", "--json").splitlines()
 assert len(lines) == len(new)
 for name, entry in zip(new, map(json.loads, lines)):
     assert (entry["name"], entry["words"]) == (name, CLAUSES * CLAUSE_WORDS)
@@ -68,7 +62,7 @@ for name, entry in zip(new, map(json.loads, lines)):
 assert not unread
 
 run("review", "new")
-assert run("review", "--undo", "old") == [
+assert run("review", "--undo", "old").splitlines() == [
     f"check again: {name} shares {len(read.intersection(clauses))} sentences with what was undone"
     for name, clauses in new.items()
 ]

@@ -1,31 +1,22 @@
 #!/usr/bin/env python3
 # Runs the built program, $PROGRAM, on renumbered contracts that are near README.md's limit.
 import json
-import os
-import subprocess
 
-PROGRAM = os.environ["PROGRAM"]
-
-
-def run(*arguments):
-    return subprocess.run([PROGRAM, "index", *arguments], check=True, stdout=subprocess.PIPE).stdout
+from helpers import import_batch, run
 
 
 # The program doesn't know that these are clause numbers.
-def write(name, clauses):
-    with open(name, "w") as file:
-        file.writelines(f"No.{at} {clause}\n" for at, clause in enumerate(clauses))
+def numbered(clauses):
+    return "".join(f"No.{at} {clause}\n" for at, clause in enumerate(clauses))
 
 
 run("init")
 for count, size in ((4_500, 200), (15_000, 20)):
     batch = f"of{count}"
-    os.mkdir(batch)
-    clauses = [f"{'so ' * 8}{at % 7}{' on' * (size - 10)}" for at in range(count)]
-    write(f"{batch}/form", clauses)
-    clauses[700] = clauses[700].replace("0", "changed")
-    write(f"{batch}/new", ["new", *clauses])
-    run("import", batch, batch)
+    form = [f"{'so ' * 8}{at % 7}{' on' * (size - 10)}" for at in range(count)]
+    new = ["new", *form]
+    new[701] = new[701].replace("0", "changed")
+    import_batch(batch, {f"{batch}/form": form, f"{batch}/new": new}, numbered)
     run("review", f"{batch}/form")
 
     right = ["new\nNo.1", *(f"No.{at}" for at in range(2, count + 1))]

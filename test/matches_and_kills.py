@@ -7,54 +7,43 @@ import random
 import subprocess
 import time
 
-PROGRAM = os.environ["PROGRAM"]
+from helpers import (
+    command,
+    document_names,
+    edited_copy,
+    import_batch,
+    run,
+    sequences,
+    shared_and_total,
+    write_batch,
+)
+
 BATCH_SIZE = 2000
 
 rng = random.Random(1)
 vocabulary = [f"w{number}" for number in range(5000)]
 boilerplate = rng.choices(vocabulary, k=400)
 templates = [rng.choices(vocabulary, k=1600) + boilerplate for _ in range(4)]
-texts = {}
 
 
-def write_batch(batch):
-    os.mkdir(batch)
-    for number in range(BATCH_SIZE):
-        words = list(rng.choice(templates))
-        for _ in range(rng.randrange(12)):
-            at = rng.randrange(len(words))
-            words[at : at + rng.randrange(20)] = rng.choices(vocabulary, k=rng.randrange(20))
-        name = f"{batch}/{number:04}"
-        texts[name] = words
-        with open(name, "w") as file:
-            file.write(" ".join(words))
+def draw_batch(batch):
+    return {
+        name: edited_copy(rng, rng.choice(templates), vocabulary, 12)
+        for name in document_names(batch, BATCH_SIZE)
+    }
 
 
-def run(*arguments):
-    return subprocess.run([PROGRAM, "index", *arguments], check=True, stdout=subprocess.PIPE).stdout
-
-
-def sequences(name):
-    words = texts[name]
-    return set(zip(*(words[offset:] for offset in range(5))))
-
-
-def counts(ours, theirs):
-    shared = len(ours & theirs)
-    return shared, len(ours) + len(theirs) - shared
-
-
-write_batch("old")
-write_batch("new")
+old, new = draw_batch("old"), draw_batch("new")
 run("init")
-run("import", "old", "old")
+import_batch("old", old)
 run("review", "old")
-withdrawn = {f"old/{number:04}" for number in range(0, BATCH_SIZE, 3)}
+withdrawn = set(list(old)[::3])
 run("withdraw", *withdrawn)
-reviewed = [name for name in texts if name.startswith("old/") and name not in withdrawn]
+reviewed = [name for name in old if name not in withdrawn]
 
+write_batch("new", new)
 for seconds in (0.01, 0.05, 0.1, 0.2, 0.4):
-    importing = subprocess.Popen([PROGRAM, "index", "import", "new", "new"], stdout=subprocess.DEVNULL)
+    importing = subprocess.Popen(command("import", "new", "new"), stdout=subprocess.DEVNULL)
     time.sleep(seconds)
     importing.kill()
     importing.wait()
@@ -62,24 +51,24 @@ for seconds in (0.01, 0.05, 0.1, 0.2, 0.4):
 
 report = run("import", "new", "new", "--json")
 findings = [json.loads(line) for line in report.splitlines()]
-assert [finding["name"] for finding in findings] == [name for name in texts if name.startswith("new/")]
+assert [finding["name"] for finding in findings] == list(new)
 
-reviewed_texts = {tuple(texts[name]) for name in reviewed}
+reviewed_texts = {tuple(old[name]) for name in reviewed}
 for finding in findings:
     match = finding["reviewed_match"]
     assert match["name"].startswith("old/") and match["name"] not in withdrawn
-    shared, total = counts(sequences(finding["name"]), sequences(match["name"]))
+    shared, total = shared_and_total(sequences(new[finding["name"]]), sequences(old[match["name"]]))
     assert (match["shared_sequences"], match["total_sequences"]) == (shared, total)
     assert shared * 10 >= total * 7
-    is_copy = tuple(texts[finding["name"]]) in reviewed_texts
+    is_copy = tuple(new[finding["name"]]) in reviewed_texts
     assert match["is_identical"] == is_copy == (finding["passages"] == [])
 
 # For a few, compare with every reviewed document.
-sample = [(finding["reviewed_match"], sequences(finding["name"])) for finding in findings[::200]]
+sample = [(found["reviewed_match"], sequences(new[found["name"]])) for found in findings[::200]]
 for name in reviewed:
-    theirs = sequences(name)
+    theirs = sequences(old[name])
     for match, ours in sample:
-        shared, total = counts(ours, theirs)
+        shared, total = shared_and_total(ours, theirs)
         assert shared * match["total_sequences"] <= match["shared_sequences"] * total
 
 # A killed import may have left a segment, whose number isn't used again.
@@ -90,7 +79,7 @@ assert run("report", "new", "--json") == report
 
 # Each new document was reviewed from its match, so undoing the old batch lists it with that match.
 run("review", "new")
-rechecks = run("review", "--undo", "old").decode().splitlines()
+rechecks = run("review", "--undo", "old").splitlines()
 assert len(rechecks) == len(findings)
 for line, finding in zip(rechecks, findings):
     match = finding["reviewed_match"]
