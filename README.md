@@ -148,27 +148,46 @@ any threshold.
 
 ## Limits
 
-- A full stop, as in "Inc.", isn't always a sentence's end, so a passage may start or stop in the
-  middle of one.
-- A sentence may mean something else in another contract, as when its terms are defined differently.
-- Only `report` shows what a contract leaves out or reorders.
+**Reports**
+- An ordinary report can miss a match, as "How it works" explains. It names no later unreviewed copy.
 - A report follows renumbered clauses as long as the match's words, times those removed and added, come
   to at most ten billion. That's about 5,000 clauses in a million words, or 15,000 clauses of 20
   words. Beyond that it may show false changes and moves, which can hide a real change.
 - So may a report on clauses that differ from each other in only a word or two, since it can then be
   as short to change those words as the numbers. It tells the two apart if the numbers are written as
   `12.`, `4.2.` or `(3)`, and one document has more of them.
+- Words are split only at white space, so near copies in Chinese, Japanese or Thai may be missed.
+
+**The reading list**
+- A full stop, as in "Inc.", isn't always a sentence's end, so a passage may start or stop in the
+  middle of one.
+- A sentence may mean something else in another contract, as when its terms are defined differently.
+- Only `report` shows what a contract leaves out or reorders.
+
+**Undos and withdrawals**
+- Keep an undo's list, since undoing the same documents again prints nothing. An undo stands even if
+  its list fails with exit code 1, as it may on a damaged text or a full disk. That list is then lost.
+- Withdrawing a reviewed document names no review that leaned on it, so undo it first.
 - An undo lists no document that was marked by the same command as the undone one. So if you mark a
   batch all at once and undo one contract, the sentences that it shares still count as read.
+- An undone document's sentences also count as read while a document that's listed to check again has
+  them.
 - An undo's list goes one step. A document that leaned only on a listed one appears when you undo
   that one.
-- Keep that list, since undoing the same documents again prints nothing.
-- A `compact` that succeeds erases every segment that the catalog doesn't list, such as a killed
-  import's. So if you put back an older catalog, you can return to the newer one only until then.
-- Words are split only at white space, so near copies in Chinese, Japanese or Thai may be missed.
+
+**Characters and file names**
+- If several of a batch's files aren't UTF-8, the import that refuses it names only one. ASCII text
+  that was saved as UTF-16 with no byte-order mark is imported, NULs and all.
+- File names that aren't UTF-8 can print alike.
 - Control characters and direction marks are printed as U+FFFD, except in JSON, and by `show` to a
   file or a pipe. Other invisible characters, such as a zero-width space, are printed as they are, so
   a `-` word and a `+` word can look alike.
+
+**The index's files**
+- New segments don't keep a private file mode. Only the folder's mode keeps the texts private.
+- The index's folder may be reached through a link, but its catalog and segments can't be links.
+- A `compact` that succeeds erases every segment that the catalog doesn't list, such as a killed
+  import's. So if you put back an older catalog, you can return to the newer one only until then.
 
 ## How it works
 
