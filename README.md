@@ -1,21 +1,26 @@
 # neardup
 
-An index of contracts for a due diligence team. For each document in a new batch, it finds the
-closest one that has been reviewed, and shows only the passages that differ. It can also list each
-sentence of a batch that nobody has read, once, or compare contracts with your standard form.
+A due diligence team receives thousands of contracts, and many are one template with a few clauses
+changed. neardup saves the team from reading the same words twice. It keeps the contracts in an index,
+finds the closest reviewed match for each new one, and shows only the passages that differ. It can also
+list each sentence of a batch that nobody has read, once, or compare contracts with your standard form.
 
 ## Using it
 
-`stet build` writes the program to tmp/main. Put that on your PATH as `neardup`. A batch is a folder
-of UTF-8 text files, and sample/ has three.
+A batch is a folder of UTF-8 text files, and sample/ has three. Run these commands in the project's
+folder. They build the program, make an index in the folder `index`, import January's batch, mark it
+as reviewed, and import February's.
 
+    stet build -o tmp/neardup
+    export PATH="$PWD/tmp:$PATH"
     neardup index init
     neardup index import january sample/january
     neardup index review january
     neardup index import february sample/february
 
 The last command prints this. `-` marks words that only the match has, `+` words that only the new
-document has, and `<` and `>` a passage that was moved.
+document has, and `<` and `>` a passage that was moved. The similarity, 0.8380, is the share of the two
+documents' five-word sequences that are in both.
 
     february/bolt.txt
       reviewed match: january/acme.txt (0.8380, 176 of 210 sequences)
@@ -46,7 +51,7 @@ document has, and `<` and `>` a passage that was moved.
 | `review NAME…` | Marks documents as reviewed, or with `--undo` as unreviewed |
 | `withdraw NAME…` | Takes documents out of use for good |
 | `list`, `show NAME` | Lists the documents with their status, or prints one |
-| `compact` | Merges the segments, erases withdrawn texts and rebuilds damaged keys. It fails if a remaining text is damaged or missing |
+| `compact` | Merges the segments, which are the files that hold the texts, erases withdrawn texts from the disk and rebuilds damaged keys. It fails if a remaining text is damaged or missing |
 
 A NAME is a document, a batch or a folder in one. `import` and `report` take `--threshold`, which is
 0.7 by default. They and `unread` take `--json`, which prints a line for each document. The exit code
@@ -222,139 +227,70 @@ and 730 MB at a low threshold, when they differed from the form throughout.
 
 ## What's proved and what's tested
 
+`stet prove` shows that what's proved holds for every input. `stet test --scripts` tries the rest on
+examples, on random batches against plain models, and on the built program with up to 10,000 contracts.
+
 The proofs don't rule out a crash, and they suppose that the index's files don't change while they're
-read. Three things that the rules below rely on are only tested:
-- The text that's read for a document is the one that was imported under its name, and the catalog
-  reads back as it was saved.
-- The names and the threshold that you type are the ones that are used.
-- What's been worked out is printed rightly, with its names, counts, warnings and line numbers, and in
-  order. Where some of the printing is proved, the rule says so.
+read. They rely on three things that are only tested: texts and the catalog read back as they were
+saved, the command uses the names and threshold that you typed, and its answers are printed in order
+with the right names, counts and line numbers.
 
-**Similarities are exact.**
-- Proved: a text's words are all that stands between white space, and its sequences are every run of
-  five of them, or all of a shorter text. A match's counts are the exact counts for the two texts,
-  its similarity is rounded down, and it says "identical" just when the words are the same. A
-  similarity meets the threshold just when its exact fraction does.
-- Checked at run time: a report's candidates are compared in a quicker way. Each reported one is
-  counted again by the proved comparison, and the program stops if the two differ.
-- Only tested: the quick counts for the candidates that lose.
+### Reports
 
-**Nothing that's withdrawn, or below the threshold, is offered.**
-- Proved: in an ordinary report, each match is a reviewed document, each "not yet reviewed" one is
-  unreviewed, neither is withdrawn, and both meet the threshold.
+Proved:
+- A reported similarity comes from exact counts, and meets the threshold. For an ordinary report,
+  that's because the counts are checked on every call, and the program stops if they're wrong.
+- A match is a reviewed document, and no withdrawn one is offered.
+- When a report shows how a document differs, each of its words is printed on a `+` line, unless the
+  match or the form has it in the same run of words. That run has at least five words, or opens or
+  closes both documents.
+- `--against` compares with the document that you named, and calls another too far just when it's
+  below the threshold. It hides words only if one of the two has been reviewed.
 
-**The match is the closest reviewed candidate.**
-- Proved, of the step that chooses among the candidates: if a reviewed one meets the threshold, the
-  closest is the match. Of equally close ones, an identical one wins, and then the earliest. The
-  closest earlier unreviewed document is chosen in the same way, and is named just when it's closer
-  than the match, or there's no match.
-- Only tested: how often a text that's similar but not identical becomes a candidate, and that the
-  search passes each choice on to the report.
+Only tested:
+- An earlier or reviewed copy is always named, and the match is the closest reviewed candidate. The
+  main steps of that search are proved one by one, but the whole of it isn't.
+- A text that's similar but not identical is very likely to be found.
+- Moved and renumbered clauses aren't shown again in full, and a changed line that repeats is printed
+  each time.
+- `--against` is refused only when it should be.
+- A document with little or no text gets a warning, here and in the reading list.
 
-**Identical texts are always found.** An ordinary report names a copy if one is earlier or reviewed.
-Each of these steps is proved:
-1. Texts that differ only in white space get the same 32 keys.
-2. Sorting keys into a segment's blocks leaves each one listed there, with its document.
-3. A join gives every remaining document that any segment lists under one of its keys.
-4. A document that's listed under its own keys is grouped with all the others under those keys.
-5. If one of those is an earlier copy that isn't withdrawn, an identical document is named, at any
-   threshold.
+### The reading list
 
-No one claim joins those steps, so the rule as a whole is only tested. What lies between them is that
-`import` and `compact` file each document under its keys, that a segment's bytes reach its file, and
-that the search asks for each document's keys and passes on its own answer. Those are tested against
-a model that compares every pair, and by the built program on 4,000 contracts.
+Proved:
+- It covers just the unreviewed documents that you named. Each of their sentences is left out if a
+  reviewed document has it, and otherwise is in exactly one passage. Every passage is printed.
 
-**No words are hidden.**
-- Proved: each word of a document that has a match is printed on a `+` line, unless the match has it
-  in the same run of words. That run is at least five words long, or else opens or closes both
-  documents. Only characters that are unsafe in a terminal are replaced.
-- Proved: outside the changes, the two documents have the same words in the same order. Each change
-  has a passage, which holds all of its added and removed words in order, spelled out or as a move.
-  A move is at least 12 words long, is word for word the same, stays inside one change on each side,
-  and overlaps no other.
-- Proved: every `+` and `-` line of a document's passages is in the report, and its JSON line holds
-  all that was found. A command that makes a report and exits with 0 has written all of it.
-- Only tested: that a line which repeats is printed each time, the words around a passage, the printed
-  notes of moves, and that each document that was asked for reaches the report with its passages. One
-  test rebuilds documents from their matches and the printed report.
+Only tested:
+- A passage is printed only once, where its sentences first occur. Its `also in` line, the totals and
+  the JSON are right.
 
-**Little that has been read is shown again.**
-- Proved: the words that a change removes and those that it adds neither start nor end alike.
-- Only tested: no run of 12 words is printed both as removed and as added, and renumbering shows just
-  the numbers and the real changes. The changes aren't always the shortest possible.
+### Reviews, undos and withdrawals
 
-**A comparison with the form is exact, and is with the document that you named.**
-- Proved, if the report succeeds: the form is the document with that very name, and isn't withdrawn.
-  Every other remaining document that was named is compared with it. A document's counts are exact,
-  it's "identical" just when the words are the same, and it's too far just when its exact fraction is
-  below the threshold.
-- Proved: its passages are those that the form would give as a match, so what's proved of passages
-  above holds for them. They leave out words only if the form or the document itself is reviewed.
-- Proved: each of their `+` and `-` lines is printed, a JSON line holds the whole comparison, and a
-  report that exits with 0 has been written whole. Making it writes to no file.
-- Only tested: that a report is refused only when it should be, and that each document comes once.
-  Random batches are compared with a plain model, and the built program is run on 5,000 contracts.
+Proved:
+- New documents start unreviewed. Only `review` and `withdraw` change a status, and just that of the
+  documents that you named. No change to the catalog loses a document or undoes a withdrawal.
+- An undo that succeeds has found every reviewed document that has a doubtful sentence, and every
+  later review that resembles what it undid, with exact counts for the closest undone document.
 
-**The reading list has each unread sentence exactly once.**
-- Proved: a text is cut into sentences just as the rule above says, and no word is left out.
-- Proved: the list covers just the unreviewed documents that were named, once each and in the order
-  of `list`. A sentence of theirs is in no passage if a reviewed document has it, and otherwise is
-  listed exactly once. The passages have those sentences' words and no others.
-- Proved: each line of a passage is printed as a `+` line, and an `unread` that exits with 0 has
-  written its whole list. Making the list writes to no file.
-- Only tested: that each passage is printed just once, that a sentence is listed where it first
-  occurs, where passages break, `also in`, the last line and the JSON. Random batches are compared
-  with a plain model, and the built program is run on 10,000 contracts.
+Only tested:
+- Each of those documents gets its line, with the right number of sentences, and no other does.
+- `compact` keeps the order in which documents were marked, and `init` leaves an existing index alone.
 
-**Only the named documents are marked.**
-- Proved, of every catalog that a command saves: only an import adds documents, and those start
-  unreviewed. Only `review` and `withdraw` change a status. They set it for all the documents that
-  their names stand for and no others, though `review` passes over withdrawn ones, and they succeed
-  only if they've saved it. No change to the catalog loses or renames a document, or undoes a
-  withdrawal.
-- Only tested: that `init` leaves an existing index alone, and which names are accepted or refused.
+### The index's files
 
-**An undo names every later review that resembles what it undid.**
-- Proved: a new mark comes after all the marks that were there, and moves none of them. The undo is
-  saved before its list is made.
-- Proved: a "resembles" line pairs a still-reviewed document with one that this command undid, and
-  their counts are exact and meet the threshold. The undone one was marked first, unless both marks
-  are from before the index kept their order.
-- Proved: an undo that succeeds has found each document that has such a resemblance, at any
-  threshold. It's paired with the closest such undone document, with ties as for a match.
-- Only tested: that `compact` keeps the order of the marks. Random reviews and undos are compared with
-  plain models, and the built program is run on 10,000 contracts.
+Proved:
+- An import saves the catalog at most once, and only after its whole segment is sealed.
+- Only `compact` deletes segments, and only after it has read every remaining text and saved any new
+  catalog. A segment is written only under a name that was just seen to be free.
+- A command opens at most one folder as its index, and uses no other path except to read a batch.
 
-**An undo names every still-reviewed document that has a doubtful sentence.**
-- Proved: an undo that succeeds has found each such document.
-- Only tested, against a plain model: that each gets its line, the number of sentences, that no other
-  document gets a "shares" line, and that a "resembles" line takes its place.
-
-**A document with little or no text gets a warning.** This is only tested, in every report and list.
-
-**An import leaves out no file without naming it.** This is only tested, on random folders.
-
-**After `compact` succeeds, every remaining document can be shown and reported on.**
-- Proved: it succeeds, or saves the catalog, only after it has read every remaining text.
-- Only tested, on random damage: that it notices and rebuilds damaged keys, that what it writes reads
-  back, and that a damaged text leaves the index's files as they were.
-
-**A command happens whole or not at all.**
-- Proved: an import saves the catalog at most once, and only after its segment is sealed. If `compact`
-  changes the catalog's segments, it deletes none until it has saved the catalog.
-- Checked at run time: whatever is read from the index is checked against its checksum.
-- Only tested: a simulated kill, power loss and disk failure at a command's file operations, and
-  commands that run at the same time.
-
-**Only `compact` destroys stored texts.**
-- Proved: other commands delete nothing but unfinished saves, and `compact` deletes segments only
-  after it has read every remaining text. A segment is written only under a name that was just seen to
-  be free.
-- Only tested, on random histories in which older catalogs are put back: that `compact` deletes just
-  the segments that the catalog doesn't list.
-
-**A command stays in the index that it opened,** even if its folder is moved or its link is switched.
-- Proved: a command opens at most one folder as an index, and uses no other path except to read a batch.
-- Only tested, with a link that's switched at each of a command's file operations: that the command
-  finishes as it would have, and the other index is untouched.
+Only tested:
+- A command happens whole or not at all, through a simulated kill, power loss or disk failure. Two
+  that run at once act as if one ran after the other.
+- An import leaves out no file without naming it.
+- Damage gives an error and not a wrong answer, since every read is checked against a checksum.
+  `compact` rebuilds damaged keys, and once it succeeds, every remaining document can be reported on.
+- `compact` deletes just the segments that the catalog doesn't list.
+- A command finishes in the index that it opened, even if that's moved or its link is switched.
