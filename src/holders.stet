@@ -91,7 +91,6 @@ pub fn strike_out(edit found: Holders, index: Store, ids: [Id]) {
   if found.is_empty() { return }
   spec var done = 0
   for chunk in ids.chunks(texts_at_once) {
-    invariant 0 <= done <= ids.size
     invariant _rest.remaining() == ids[done..].chunks(texts_at_once).remaining()
     invariant every texts: List<Text> {
       if index_holds(texts) { are_struck_out(old found, found, texts, ids[..done]) }

@@ -100,6 +100,8 @@ fn append_postings(
     spec before = written.contents
     chunk = postings[done..min(done + block_postings, postings.size)]
     entry = append_block(chunk, edit written, write)
+
+    // The new block leaves the earlier ones where they were.
     proof stay_listed(before, written.contents, directory.blocks, postings[..done])
     directory.blocks.push(entry)
     done += chunk.size

@@ -170,7 +170,6 @@ fn clear(edit doubtful: EarliestMarks, index: Store, reviewed: [Id]) {
   if doubtful.is_empty() { return }
   spec var done = 0
   for chunk in reviewed.chunks(holders.texts_at_once) {
-    invariant 0 <= done <= reviewed.size
     invariant _rest.remaining() == reviewed[done..].chunks(holders.texts_at_once).remaining()
     invariant every texts: List<Text> {
       if index_holds(texts) {
