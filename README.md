@@ -102,7 +102,7 @@ name takes the place of every match.
     neardup index review forms/supply.txt
     neardup index report february --against forms/supply.txt
 
-The change at line 14 is new here, since january/acme.txt has it too.
+The last command prints this. The change at line 14 is new here, since january/acme.txt has it too.
 
     february/bolt.txt
       against: forms/supply.txt (0.7953, 171 of 215 sequences)
